@@ -1,0 +1,57 @@
+// Gives a number to each run of features that some item's key starts with.
+//
+// Two items tie on their first n stages exactly when they have the same Prefix of length n, so the
+// rest of the package compares Prefixes and never features. Items that tie also share the memory
+// for those features, which matters when one is a file's whole contents.
+
+// Stands for the first `length` features of a key.
+pub data Prefix { id: Size, length: Size }
+
+// Every key starts with this. It's always there, and is never released.
+pub const empty = Prefix { id: 0, length: 0 }
+
+// How a prefix is made: from the one before it, by adding a feature.
+data Link<Feature: Key + Copy + Owned> { parent_id: Size, feature: Feature }
+
+type Node<Feature: Key + Copy + Owned> { link: Link<Feature>, holders: Size }
+
+pub type Prefixes<Feature: Key + Copy + Owned> {
+  ids: Map<Link<Feature>, Size>,
+  nodes: Map<Size, Node<Feature>>,
+  next_id: Size,
+}
+
+pub fn Prefixes.new() -> Prefixes<Feature> { Prefixes { ids: Map(), nodes: Map(), next_id: 1 } }
+
+// Returns the prefix that is `parent` followed by `feature`. The caller holds it until `release`.
+pub fn Prefixes.extend(edit self, parent: Prefix, take feature: Feature) -> Prefix {
+  link = Link { parent_id: parent.id, feature }
+  length = parent.length + 1
+  if @ids.get(link) is some(id) {
+    @nodes[id].holders += 1
+    return Prefix { id, length }
+  }
+
+  id = @next_id
+  @next_id += 1
+  @ids[link] = id
+  @nodes[id] = Node { link, holders: 1 }
+  Prefix { id, length }
+}
+
+// Undoes one `extend`. A prefix that nobody holds is freed, and its number is never used again.
+pub fn Prefixes.release(edit self, prefix: Prefix) {
+  edit node = @nodes[prefix.id]
+  node.holders -= 1
+  if node.holders == 0 {
+    @ids.swap_remove(node.link)
+    @nodes.swap_remove(prefix.id)
+  }
+}
+
+// Returns the feature that a held prefix ends with.
+pub fn Prefixes.last_feature(self, prefix: Prefix) -> read Feature {
+  @nodes[prefix.id].link.feature
+}
+
+pub fn Prefixes.is_empty(self) -> Bool { @nodes.is_empty() and @ids.is_empty() }
