@@ -1,0 +1,95 @@
+// Keeps an entry for each item, and an index of which items tie.
+//
+// An entry is changed by removing it and adding it back, so only those two calls keep up the index.
+import ./prefixes { Prefix }
+
+// Whether an item's next feature has been requested. No two requests have the same ticket.
+pub type Status = idle | asked(ticket: Size)
+
+// `arrival` puts items in the order that they were inserted.
+pub data Stored<Value: Owned> { value: Value, arrival: Size }
+
+pub data Entry<Value: Owned> {
+  path: List<Prefix> = [prefixes.empty],  // `path[n]` stands for the item's first n answers.
+  status: Status = :idle,
+  stored: Stored<Value>? = none,  // This is none until the item is inserted.
+}
+
+// Returns the prefix that stands for all of the item's answers.
+pub fn Entry.known(self) -> Prefix { @path[@path.size - 1] }
+
+// Whether other items have to be told apart from this one.
+pub fn Entry.is_member(self) -> Bool { @stored is not none }
+
+// The members whose answers start with one prefix. Of those whose answers also end there, `idle`
+// haven't been asked for more, and `asked_count` have.
+pub data Class<Item: Key + Copy + Owned> {
+  size: Size = 0,
+  idle: Set<Item> = Set(),
+  asked_count: Size = 0,
+}
+
+pub type Roster<Item: Key + Copy + Owned, Value: Owned> {
+  pub readonly stage_count: Size,
+  pub readonly entries: Map<Item, Entry<Value>>,
+  pub readonly classes: Map<Prefix, Class<Item>>,
+
+  // The classes that have a tie, and a member who can be asked for a feature that may break it.
+  open: Set<Prefix>,
+}
+
+pub fn Roster.new(stage_count: Size) -> Roster<Item, Value> {
+  Roster { stage_count, entries: Map(), classes: Map(), open: Set() }
+}
+
+pub fn Roster.add(edit self, item: Item, take entry: Entry<Value>) {
+  require not @entries.has(item)
+
+  if entry.is_member() {
+    edit own = @classes.get_or_insert(entry.known(), Class {})
+    if entry.status is :idle { own.idle.add(item) } else { own.asked_count += 1 }
+
+    for prefix in entry.path {
+      edit class = @classes.get_or_insert(prefix, Class {})
+      class.size += 1
+      if class.has_idle_tie() and prefix.length < @stage_count { @open.add(prefix) }
+    }
+  }
+
+  @entries[item] = entry
+}
+
+pub fn Roster.remove(edit self, item: Item) -> Entry<Value>? {
+  entry = try @entries.swap_remove(item)
+  if entry.is_member() {
+    edit own = @classes[entry.known()]
+    if entry.status is :idle { own.idle.swap_remove(item) } else { own.asked_count -= 1 }
+
+    for prefix in entry.path {
+      edit class = @classes[prefix]
+      class.size -= 1
+      if not class.has_idle_tie() { @open.swap_remove(prefix) }
+      if class.size == 0 { @classes.swap_remove(prefix) }
+    }
+  }
+
+  entry
+}
+
+fn Class.has_idle_tie(self) -> Bool { @size >= 2 and not @idle.is_empty() }
+
+// Whether some member's answers go no further than this class's prefix.
+pub fn Class.has_stragglers(self) -> Bool { @asked_count > 0 or not @idle.is_empty() }
+
+// Returns a member that ties with another, and hasn't been asked for its next feature.
+pub fn Roster.next_to_ask(self) -> Item? {
+  if @open.is_empty() { return none }
+  @classes[@open.key_at(@open.size - 1)].idle.key_at(0)
+}
+
+// Whether every two members have either been told apart or found equal.
+pub fn Roster.is_settled(self) -> Bool {
+  @classes.all((prefix, class) => {
+    prefix.length == @stage_count or class.size < 2 or not class.has_stragglers()
+  })
+}
