@@ -1,0 +1,82 @@
+// In these tests an item is a word, and its features are its first three letters. So "cat" and
+// "cats" are equal.
+type Words = CostlyMap<Text, u8, Int>
+
+// Returns a map in which each word's value is its position, and nothing has been requested.
+fn map_of(words: [Str]) -> Words {
+  var map = Words.new([1, 10, 100])
+  for at, word in words { map.insert(word, at) }
+  map
+}
+
+fn reply(edit map: Words, request: Request<Text>) -> ignorable Bool {
+  map.answer(request, request.item[request.stage])
+}
+
+fn must_request(edit map: Words) -> Request<Text> { map.next_request() else panic("no request") }
+
+// Answers every request, and returns them in alphabetical order, as in "cat0 cat1 cow0".
+fn answer_all(edit map: Words) -> ignorable Text {
+  var asked = List<Text>()
+  while map.next_request() is some(request) {
+    asked.push("{request.item}{request.stage}")
+    reply(edit map, request)
+  }
+
+  asked.sorted().join(" ")
+}
+
+test "an empty map, or a lone item, needs no features" {
+  var map = map_of([])
+  expect answer_all(edit map) == "" and map.groups().is_empty()
+  map.insert("cat", 7)
+  expect answer_all(edit map) == "" and map.groups().is_empty()
+  expect map.get("cat") == 7 and map.get("cats") is none
+}
+
+test "each item is asked only as far as it ties" {
+  var map = map_of(["cat", "cow", "dog"])
+  expect answer_all(edit map) == "cat0 cat1 cow0 cow1 dog0"
+  expect map.feature("cow", 1) == 'o' and map.feature("cow", 2) is none
+}
+
+test "an insertion asks about a stored item, but only for what's new" {
+  var map = map_of(["cat", "cow"])
+  answer_all(edit map)
+  map.insert("car", 2)
+  expect answer_all(edit map) == "car0 car1 car2 cat2"
+  expect map.groups().is_empty()
+}
+
+test "groups are in the order of insertion, and equal items keep their own values" {
+  var map = map_of(["dogs", "cat", "cow", "cats", "dog", "cattle"])
+  answer_all(edit map)
+  expect map.groups() == [["dogs", "dog"], ["cat", "cats", "cattle"]]
+  expect map.get("cat") == 1 and map.get("cats") == 3
+}
+
+test "inserting an item again replaces its value, and keeps its answers and its place" {
+  var map = map_of(["cat", "cats"])
+  answer_all(edit map)
+  expect map.insert("cat", 9) == 0 and map.get("cat") == 9
+  expect answer_all(edit map) == "" and map.groups() == [["cat", "cats"]]
+}
+
+test "requests can be out together, and there are no groups until they're answered" {
+  var map = map_of(["cat", "dog"])
+  expect map.groups() fails Unsettled {}
+  (first, second) = (must_request(edit map), must_request(edit map))
+  expect map.next_request() is none
+
+  reply(edit map, second)
+  expect map.groups() fails Unsettled {}
+  reply(edit map, first)
+  expect map.groups().is_empty()
+}
+
+test "a second answer to a request is refused" {
+  var map = map_of(["cat", "cow"])
+  request = must_request(edit map)
+  expect reply(edit map, request) and not map.answer(request, 'x')
+  expect map.feature(request.item, 0) == 'c' and map.feature(request.item, 1) is none
+}
