@@ -21,6 +21,13 @@ pub type Request<Item: Key + Copy + Owned> {
   ticket: Size,
 }
 
+// What a lookup found out. `equal_to` holds another item, which is stored and agrees at every
+// stage.
+pub type Verdict<Item: Key + Copy + Owned> = equal_to(Item) | distinct
+
+// How far a lookup got. `waiting` means that it needs an answer to a request that's already out.
+pub type Progress<Item: Key + Copy + Owned> = needs(Request<Item>) | waiting | done(Verdict<Item>)
+
 // The result depends on features that the map doesn't have yet.
 pub data Unsettled {}
 
@@ -71,6 +78,19 @@ pub fn CostlyMap.get(self, item: Item) -> read Value? {
 // Returns a request that some insertion needs, and never returns it again. There's no need to
 // answer one before taking the next. After none, an answer may still lead to more requests.
 pub fn CostlyMap.next_request(edit self) -> Request<Item>? { @ask(try @roster.next_to_ask()) }
+
+// Looks for another stored item that's equal to this one, which needn't be stored itself. Call it
+// again after each answer, until it's done. Any other calls may come in between.
+//
+// The item's answers are remembered even if it isn't stored, so inserting it later asks for none of
+// them again. Until then, other items aren't compared with it.
+pub fn CostlyMap.lookup(edit self, item: Item) -> Progress<Item> {
+  if not @roster.entries.has(item) { @roster.add(item, Entry {}) }
+
+  if @roster.find_equal(item) is some(other) { return :done(:equal_to(other)) }
+  if @roster.next_to_ask_for(item) is some(next) { return :needs(@ask(next)) }
+  if @roster.is_settled_for(@roster.entries[item]) { :done(:distinct) } else { :waiting }
+}
 
 fn CostlyMap.ask(edit self, take item: Item) -> Request<Item> {
   var entry = @roster.remove(item) else panic("only an item that has an entry is asked")
@@ -123,6 +143,16 @@ pub fn CostlyMap.groups(self) -> List<List<Item>> fails Unsettled {
 
   groups.sort_by_int(group => @arrival(group[0]))
   groups
+}
+
+// Returns all the other stored items that agree with this one at every stage, in the order that
+// they were inserted. It fails if there may be more, so first finish the insertions, and then a
+// lookup of the item if it isn't stored.
+pub fn CostlyMap.equals_of(self, item: Item) -> List<Item> fails Unsettled {
+  unknown = Entry<Value> {}
+  entry = @roster.entries.get(item) else unknown
+  if not @roster.is_settled_for(entry) { fail Unsettled {} }
+  @by_arrival(@roster.equal_members(entry).filter(other => other != item))
 }
 
 fn CostlyMap.by_arrival(self, take items: List<Item>) -> List<Item> {

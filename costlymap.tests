@@ -80,3 +80,75 @@ test "a second answer to a request is refused" {
   expect reply(edit map, request) and not map.answer(request, 'x')
   expect map.feature(request.item, 0) == 'c' and map.feature(request.item, 1) is none
 }
+
+// Finishes a lookup, and returns its verdict and its requests, in the order that they were made.
+fn look_up(edit map: Words, word: Str) -> (Verdict<Text>, Text) {
+  var asked = List<Text>()
+  loop {
+    match map.lookup(word) {
+      :needs(request) => {
+        asked.push("{request.item}{request.stage}")
+        reply(edit map, request)
+      }
+      :waiting => panic("no request is out")
+      :done(verdict) => return (verdict, asked.join(" "))
+    }
+  }
+}
+
+test "a lookup in an empty map, or of its only item, asks for nothing" {
+  var map = map_of([])
+  expect look_up(edit map, "cat") == (:distinct, "")
+  map.insert("cat", 0)
+  expect look_up(edit map, "cat") == (:distinct, "")
+}
+
+test "a lookup asks about both items, and stops at their first difference" {
+  var map = map_of(["cat"])
+  expect look_up(edit map, "cow") == (:distinct, "cow0 cat0 cow1 cat1")
+}
+
+test "a lookup's answers serve a second lookup, and an insertion" {
+  var map = map_of(["cat"])
+  expect look_up(edit map, "cats") == (:equal_to("cat"), "cats0 cat0 cats1 cat1 cats2 cat2")
+  expect map.get("cats") is none and map.groups().is_empty()
+  expect look_up(edit map, "cats") == (:equal_to("cat"), "")
+
+  map.insert("cats", 1)
+  expect answer_all(edit map) == "" and map.groups() == [["cat", "cats"]]
+}
+
+test "items that were only looked up aren't compared with each other" {
+  var map = map_of(["dog"])
+  expect look_up(edit map, "cat") == (:distinct, "cat0 dog0")
+  expect look_up(edit map, "cats") == (:distinct, "cats0")
+  expect answer_all(edit map) == ""
+}
+
+test "a lookup leaves other items' ties alone" {
+  var map = map_of(["dog", "dot"])
+  expect look_up(edit map, "cat") == (:distinct, "cat0 dog0 dot0")
+}
+
+test "a lookup waits for a request that's already out" {
+  var map = map_of(["cat", "dog"])
+  (first, second) = (must_request(edit map), must_request(edit map))
+  reply(edit map, first)
+  expect map.lookup(each("cat", "dog")) is :waiting
+  reply(edit map, second)
+  expect map.lookup("cat") is :done(:distinct)
+}
+
+test "a lookup stops at one equal item, but equals_of has to know them all" {
+  var map = map_of(["cat", "cats"])
+  answer_all(edit map)
+  map.insert("catch", 2)
+  expect look_up(edit map, "cat") == (:equal_to("cats"), "")
+  expect map.equals_of("cat") fails Unsettled {}
+
+  answer_all(edit map)
+  expect map.equals_of("cat") == ["cats", "catch"]
+  expect map.equals_of("cattle") fails Unsettled {}
+  _ = look_up(edit map, "cattle")
+  expect map.equals_of("cattle") == ["cat", "cats", "catch"]
+}

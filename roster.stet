@@ -93,3 +93,58 @@ pub fn Roster.is_settled(self) -> Bool {
     prefix.length == @stage_count or class.size < 2 or not class.has_stragglers()
   })
 }
+
+// Whether some member other than `entry` has this prefix, which is one of that entry's own.
+fn Roster.has_rival(self, entry: Entry<Value>, prefix: Prefix) -> Bool {
+  @classes.get(prefix) is some(class) and class.size > if entry.is_member() { 1 } else { 0 }
+}
+
+// Whether an entry has a stage left, and ties with a member on all those before it.
+pub fn Roster.needs_feature(self, entry: Entry<Value>) -> Bool {
+  entry.known().length < @stage_count and @has_rival(entry, entry.known())
+}
+
+// Returns an item to ask, so as to compare `item` with the members. Its own feature comes first,
+// and then those of the members that are closest to matching it.
+pub fn Roster.next_to_ask_for(self, item: Item) -> Item? {
+  entry = @entries[item]
+  if entry.status is :idle and @needs_feature(entry) { return item }
+
+  for prefix in reverse entry.path {
+    if prefix.length < @stage_count and @other_idle(item, prefix) is some(other) { return other }
+  }
+
+  none
+}
+
+// Whether every other member has either been told apart from this entry or found equal to it.
+pub fn Roster.is_settled_for(self, entry: Entry<Value>) -> Bool {
+  not @needs_feature(entry) and entry.path[..entry.known().length].all(prefix => {
+    not (@classes.get(prefix) is some(class) and class.has_stragglers())
+  })
+}
+
+// Returns another member that's known to agree with `item` at every stage.
+pub fn Roster.find_equal(self, item: Item) -> Item? {
+  known = @entries[item].known()
+  if known.length == @stage_count { @other_idle(item, known) } else { none }
+}
+
+// Returns the members that are known to agree with `entry` at every stage.
+pub fn Roster.equal_members(self, entry: Entry<Value>) -> List<Item> {
+  known = entry.known()
+  if known.length == @stage_count and @classes.get(known) is some(class) {
+    class.idle.keys()
+  } else {
+    []
+  }
+}
+
+fn Roster.other_idle(self, item: Item, prefix: Prefix) -> Item? {
+  class = try @classes.get(prefix)
+  for other in class.idle {
+    if other != item { return other }
+  }
+
+  none
+}
