@@ -23,7 +23,7 @@ pub type Request<Item: Key + Copy + Owned> {
 
 // What a lookup found out. `equal_to` holds another item, which is stored and agrees at every
 // stage.
-pub type Verdict<Item: Key + Copy + Owned> = equal_to(Item) | distinct
+pub type Verdict<Item: Key + Copy + Owned> = equal_to(Item) | distinct | unreadable
 
 // How far a lookup got. `waiting` means that it needs an answer to a request that's already out.
 pub type Progress<Item: Key + Copy + Owned> = needs(Request<Item>) | waiting | done(Verdict<Item>)
@@ -87,6 +87,7 @@ pub fn CostlyMap.next_request(edit self) -> Request<Item>? { @ask(try @roster.ne
 pub fn CostlyMap.lookup(edit self, item: Item) -> Progress<Item> {
   if not @roster.entries.has(item) { @roster.add(item, Entry {}) }
 
+  if @is_set_aside(item) { return :done(:unreadable) }
   if @roster.find_equal(item) is some(other) { return :done(:equal_to(other)) }
   if @roster.next_to_ask_for(item) is some(next) { return :needs(@ask(next)) }
   if @roster.is_settled_for(@roster.entries[item]) { :done(:distinct) } else { :waiting }
@@ -123,6 +124,27 @@ pub fn CostlyMap.answer(
   true
 }
 
+// Says that the requested feature can't be read. The item keeps its value, but is left out of all
+// comparisons. Returns false, and changes nothing, if the request is no longer pending.
+pub fn CostlyMap.set_aside(edit self, request: Request<Item>) -> ignorable Bool {
+  if not @is_pending(request) { return false }
+  var entry = @roster.remove(request.item) else panic("a pending request has an entry")
+  entry.status = :unreadable
+  @roster.add(request.item, entry)
+  true
+}
+
+pub fn CostlyMap.is_set_aside(self, item: Item) -> Bool {
+  @roster.entries.get(item) is some(entry) and entry.status is :unreadable
+}
+
+// Returns the stored items that have been set aside, in the order that they were inserted.
+pub fn CostlyMap.unreadable_items(self) -> List<Item> {
+  @by_arrival(@roster.entries.filter_map((item, entry) => {
+    if entry.stored is not none and entry.status is :unreadable { some(item) } else { none }
+  }))
+}
+
 // Returns the answer that's remembered for one of an item's stages.
 pub fn CostlyMap.feature(self, item: Item, stage: Size) -> read Feature? {
   entry = try @roster.entries.get(item)
@@ -149,6 +171,7 @@ pub fn CostlyMap.groups(self) -> List<List<Item>> fails Unsettled {
 // they were inserted. It fails if there may be more, so first finish the insertions, and then a
 // lookup of the item if it isn't stored.
 pub fn CostlyMap.equals_of(self, item: Item) -> List<Item> fails Unsettled {
+  if @is_set_aside(item) { return [] }
   unknown = Entry<Value> {}
   entry = @roster.entries.get(item) else unknown
   if not @roster.is_settled_for(entry) { fail Unsettled {} }

@@ -152,3 +152,41 @@ test "a lookup stops at one equal item, but equals_of has to know them all" {
   _ = look_up(edit map, "cattle")
   expect map.equals_of("cattle") == ["cat", "cats", "catch"]
 }
+
+// Answers every request, except that `word` can't be read at `stage`.
+fn answer_all_but(edit map: Words, word: Str, stage: Size) {
+  while map.next_request() is some(request) {
+    if request.item == word and request.stage == stage {
+      expect map.set_aside(request)
+    } else {
+      reply(edit map, request)
+    }
+  }
+}
+
+test "an unreadable item doesn't keep the others from being grouped" {
+  words: List<Str> = ["cat", "cats", "cattle"]
+  broken = each(0..3)
+  var map = map_of(words)
+  answer_all_but(edit map, words[broken], each(0..3))
+
+  expect map.groups().map(group => group.join(" "))
+    == [words.filter(word => word != words[broken]).join(" ")]
+  expect map.unreadable_items() == [words[broken]] and map.get(words[broken]) == broken
+  expect look_up(edit map, words[broken]) == (:unreadable, "")
+  expect map.equals_of(words[broken]).is_empty()
+}
+
+test "nothing is asked for the sake of an unreadable item" {
+  var map = map_of(["cat", "cats"])
+  map.set_aside(must_request(edit map))
+  expect answer_all(edit map) == "" and map.groups().is_empty()
+}
+
+test "a lookup of an unreadable item leaves the stored ones unread" {
+  var map = map_of(["cat"])
+  :needs(request) = map.lookup("cats") else panic("no request")
+  map.set_aside(request)
+  expect look_up(edit map, "cats") == (:unreadable, "") and map.unreadable_items().is_empty()
+  expect not reply(edit map, request)
+}

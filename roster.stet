@@ -3,8 +3,8 @@
 // An entry is changed by removing it and adding it back, so only those two calls keep up the index.
 import ./prefixes { Prefix }
 
-// Whether an item's next feature has been requested. No two requests have the same ticket.
-pub type Status = idle | asked(ticket: Size)
+// What has become of an item's next feature. No two requests have the same ticket.
+pub type Status = idle | asked(ticket: Size) | unreadable
 
 // `arrival` puts items in the order that they were inserted.
 pub data Stored<Value: Owned> { value: Value, arrival: Size }
@@ -19,7 +19,7 @@ pub data Entry<Value: Owned> {
 pub fn Entry.known(self) -> Prefix { @path[@path.size - 1] }
 
 // Whether other items have to be told apart from this one.
-pub fn Entry.is_member(self) -> Bool { @stored is not none }
+pub fn Entry.is_member(self) -> Bool { @stored is not none and @status is not :unreadable }
 
 // The members whose answers start with one prefix. Of those whose answers also end there, `idle`
 // haven't been asked for more, and `asked_count` have.
