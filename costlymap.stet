@@ -38,6 +38,7 @@ Unsettled is Shown {
 }
 
 pub type CostlyMap<Item: Key + Copy + Owned, Feature: Key + Copy + Owned, Value: Owned> {
+  pub readonly size: Size = 0,  // This counts the stored items, including those set aside.
   stage_costs: List<Cost>,
   prefixes: Prefixes<Feature>,
   roster: Roster<Item, Value>,
@@ -64,6 +65,7 @@ pub fn CostlyMap.insert(edit self, item: Item, take value: Value) -> ignorable V
   } else {
     entry.stored = Stored { value, arrival: @next_arrival }
     @next_arrival += 1
+    @size += 1
   }
 
   @roster.add(item, entry)
@@ -73,6 +75,29 @@ pub fn CostlyMap.insert(edit self, item: Item, take value: Value) -> ignorable V
 // Returns the value that was stored for this very item. It needs no features.
 pub fn CostlyMap.get(self, item: Item) -> read Value? {
   (try (try @roster.entries.get(item)).stored).value
+}
+
+// Returns the stored items, in the order that they were inserted.
+pub fn CostlyMap.items(self) -> List<Item> { @stored_where(_ => true) }
+
+// Forgets an item's answers, and withdraws any request for it. If it's stored, it keeps its value
+// and is compared afresh, even if it had been set aside.
+pub fn CostlyMap.mark_changed(edit self, item: Item) {
+  stored = @forget(item) else return
+  @roster.add(item, Entry { stored })
+}
+
+// Forgets all about an item, even one that was only looked up, and returns its value.
+pub fn CostlyMap.remove(edit self, item: Item) -> ignorable Value? {
+  stored = try @forget(item)
+  @size -= 1
+  stored.value
+}
+
+fn CostlyMap.forget(edit self, item: Item) -> Stored<Value>? {
+  entry = try @roster.remove(item)
+  for prefix in entry.path[1..] { @prefixes.release(prefix) }
+  entry.stored
 }
 
 // Returns a request that some insertion needs, and never returns it again. There's no need to
@@ -109,6 +134,17 @@ pub fn CostlyMap.is_pending(self, request: Request<Item>) -> Bool {
     and entry.known().length == request.stage
 }
 
+// Returns the requests that are out, oldest first, for a caller that has lost track of them.
+pub fn CostlyMap.pending_requests(self) -> List<Request<Item>> {
+  var requests = @roster.entries.filter_map((item, entry) => {
+    :asked(ticket) = entry.status else return none
+    some(Request { item, stage: entry.known().length, ticket })
+  })
+
+  requests.sort_by_int(request => request.ticket)
+  requests
+}
+
 // Remembers the feature that was requested. Returns false, and changes nothing, if the request is
 // no longer pending.
 pub fn CostlyMap.answer(
@@ -125,7 +161,8 @@ pub fn CostlyMap.answer(
 }
 
 // Says that the requested feature can't be read. The item keeps its value, but is left out of all
-// comparisons. Returns false, and changes nothing, if the request is no longer pending.
+// comparisons until it's marked changed. Returns false, and changes nothing, if the request is no
+// longer pending.
 pub fn CostlyMap.set_aside(edit self, request: Request<Item>) -> ignorable Bool {
   if not @is_pending(request) { return false }
   var entry = @roster.remove(request.item) else panic("a pending request has an entry")
@@ -140,9 +177,7 @@ pub fn CostlyMap.is_set_aside(self, item: Item) -> Bool {
 
 // Returns the stored items that have been set aside, in the order that they were inserted.
 pub fn CostlyMap.unreadable_items(self) -> List<Item> {
-  @by_arrival(@roster.entries.filter_map((item, entry) => {
-    if entry.stored is not none and entry.status is :unreadable { some(item) } else { none }
-  }))
+  @stored_where(entry => entry.status is :unreadable)
 }
 
 // Returns the answer that's remembered for one of an item's stages.
@@ -176,6 +211,12 @@ pub fn CostlyMap.equals_of(self, item: Item) -> List<Item> fails Unsettled {
   entry = @roster.entries.get(item) else unknown
   if not @roster.is_settled_for(entry) { fail Unsettled {} }
   @by_arrival(@roster.equal_members(entry).filter(other => other != item))
+}
+
+fn CostlyMap.stored_where(self, is_wanted: fn(Entry<Value>) -> Bool) -> List<Item> {
+  @by_arrival(@roster.entries.filter_map((item, entry) => {
+    if entry.stored is not none and is_wanted(entry) { some(item) } else { none }
+  }))
 }
 
 fn CostlyMap.by_arrival(self, take items: List<Item>) -> List<Item> {

@@ -190,3 +190,70 @@ test "a lookup of an unreadable item leaves the stored ones unread" {
   expect look_up(edit map, "cats") == (:unreadable, "") and map.unreadable_items().is_empty()
   expect not reply(edit map, request)
 }
+
+test "a changed item is asked again, and no other is" {
+  var map = map_of(["cat", "cats", "dog"])
+  answer_all(edit map)
+  map.mark_changed("cat")
+  expect map.groups() fails Unsettled {}
+  expect map.feature("cat", 0) is none and map.get("cat") == 0
+  expect answer_all(edit map) == "cat0 cat1 cat2" and map.groups() == [["cat", "cats"]]
+
+  map.mark_changed("cat")
+  map.answer(must_request(edit map), 'b')
+  expect answer_all(edit map) == "" and map.groups().is_empty()
+}
+
+test "a request from before a change is refused, even once the same stage is asked for again" {
+  var map = map_of(["cat", "cats"])
+  stale = must_request(edit map)
+  if each(true, false) {
+    map.mark_changed(stale.item)
+  } else {
+    map.remove(stale.item)
+    map.insert(stale.item, 0)
+  }
+
+  :needs(fresh) = map.lookup(stale.item) else panic("no request")
+  expect fresh.item == stale.item and fresh.stage == stale.stage
+  expect not map.answer(stale, 'x') and not map.set_aside(stale)
+  expect reply(edit map, fresh) and map.feature(fresh.item, 0) == 'c'
+}
+
+test "only marking an unreadable item changed gives it another try" {
+  var map = map_of(["cat", "cats"])
+  answer_all_but(edit map, "cat", 1)
+  map.insert("cat", 5)
+  expect answer_all(edit map) == ""
+
+  map.mark_changed("cat")
+  answer_all(edit map)
+  expect map.groups() == [["cat", "cats"]] and map.unreadable_items().is_empty()
+}
+
+test "a removed item leaves its group, and nothing is asked for its sake" {
+  var map = map_of(["cat", "cats", "cattle"])
+  answer_all(edit map)
+  map.insert("cow", 3)
+  expect map.remove("cat") == 0 and map.remove("cow") == 3 and map.remove("cow") is none
+  expect answer_all(edit map) == "" and map.groups() == [["cats", "cattle"]]
+  expect map.items() == ["cats", "cattle"] and map.size == 2
+}
+
+test "a request that was dropped can be found again" {
+  var map = map_of(["cat", "dog"])
+  while map.next_request() is not none {}
+  expect map.pending_requests().size == 2
+  for request in map.pending_requests() { expect reply(edit map, request) }
+  expect map.pending_requests().is_empty() and map.groups().is_empty()
+}
+
+unique type Token { number: Int }
+
+test "a value needn't be one that can be copied" {
+  var map = CostlyMap<Text, u8, Token>.new([1])
+  expect map.insert("cat", Token { number: 1 }) is none
+  expect map.insert("cat", Token { number: 2 })?.number == 1
+  map.mark_changed("cat")
+  expect map.get("cat")?.number == 2 and map.remove("cat")?.number == 2
+}
