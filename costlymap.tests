@@ -257,3 +257,14 @@ test "a value needn't be one that can be copied" {
   map.mark_changed("cat")
   expect map.get("cat")?.number == 2 and map.remove("cat")?.number == 2
 }
+
+test "once every item is removed, no feature is still held" {
+  var map = map_of(["cat", "cats", "cow", "dog"])
+  answer_all_but(edit map, "cow", 1)
+  _ = look_up(edit map, "car")
+  map.mark_changed("cats")
+  answer_all(edit map)
+
+  for word in ["cat", "cats", "cow", "dog", "car"] { map.remove(word) }
+  expect map.prefixes.is_empty() and map.roster.entries.is_empty() and map.roster.classes.is_empty()
+}
