@@ -28,6 +28,13 @@ pub type Verdict<Item: Key + Copy + Owned> = equal_to(Item) | distinct | unreada
 // How far a lookup got. `waiting` means that it needs an answer to a request that's already out.
 pub type Progress<Item: Key + Copy + Owned> = needs(Request<Item>) | waiting | done(Verdict<Item>)
 
+// Divides up what it would cost to work out every feature of every item.
+pub data Costs {
+  spent: i128 = 0,       // These features were requested, whether or not they could be read.
+  avoided: i128 = 0,     // These weren't, and their items have been told apart without them.
+  unresolved: i128 = 0,  // These weren't, but their items are unreadable or may still tie.
+}
+
 // The result depends on features that the map doesn't have yet.
 pub data Unsettled {}
 
@@ -211,6 +218,30 @@ pub fn CostlyMap.equals_of(self, item: Item) -> List<Item> fails Unsettled {
   entry = @roster.entries.get(item) else unknown
   if not @roster.is_settled_for(entry) { fail Unsettled {} }
   @by_arrival(@roster.equal_members(entry).filter(other => other != item))
+}
+
+// Adds up the costs of the items that are stored or have been looked up, each since its last
+// change.
+pub fn CostlyMap.costs(self) -> Costs { @costs_by((_, stage) => @stage_costs[stage]) }
+
+// Like `costs`, for features whose cost depends on the item, as that of a file's contents does.
+pub fn CostlyMap.costs_by(self, cost_of: fn(Item, Size) -> Cost) -> Costs {
+  var costs = Costs {}
+  for item, entry in @roster.entries {
+    is_resolved = entry.status is not :unreadable and @roster.is_settled_for(entry)
+    for stage in 0..@roster.stage_count {
+      cost = cost_of(item, stage)
+      if stage < entry.request_count() {
+        costs.spent += cost
+      } else if is_resolved {
+        costs.avoided += cost
+      } else {
+        costs.unresolved += cost
+      }
+    }
+  }
+
+  costs
 }
 
 fn CostlyMap.stored_where(self, is_wanted: fn(Entry<Value>) -> Bool) -> List<Item> {

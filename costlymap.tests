@@ -268,3 +268,30 @@ test "once every item is removed, no feature is still held" {
   for word in ["cat", "cats", "cow", "dog", "car"] { map.remove(word) }
   expect map.prefixes.is_empty() and map.roster.entries.is_empty() and map.roster.classes.is_empty()
 }
+
+test "a cost is avoided only once its item has been told apart" {
+  var map = map_of(["cat"])
+  expect map.costs() == Costs { avoided: 111 }
+  for word in ["cow", "dog"] { map.insert(word, 0) }
+  expect map.costs() == Costs { unresolved: 333 }
+  answer_all(edit map)
+  expect map.costs() == Costs { spent: 23, avoided: 310 }
+}
+
+test "an unreadable item's later stages aren't a saving" {
+  var map = map_of(["cat", "cow", "cub"])
+  answer_all_but(edit map, "cub", 1)
+  expect map.costs() == Costs { spent: 33, avoided: 200, unresolved: 100 }
+}
+
+test "a cost can depend on the item" {
+  var map = map_of(["cat", "donkey"])
+  answer_all(edit map)
+  expect map.costs_by((word, _) => word.size) == Costs { spent: 9, avoided: 18 }
+}
+
+test "the largest costs add up exactly" {
+  var map = Words.new([Int.max_value(), Int.max_value()])
+  map.insert("cat", 0)
+  expect map.costs().avoided == i128(Int.max_value()) * 2
+}

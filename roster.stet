@@ -18,6 +18,11 @@ pub data Entry<Value: Owned> {
 // Returns the prefix that stands for all of the item's answers.
 pub fn Entry.known(self) -> Prefix { @path[@path.size - 1] }
 
+// Returns how many of the item's stages have been requested, which are always its first ones.
+pub fn Entry.request_count(self) -> Size {
+  @known().length + if @status is :idle { 0 } else { 1 }
+}
+
 // Whether other items have to be told apart from this one.
 pub fn Entry.is_member(self) -> Bool { @stored is not none and @status is not :unreadable }
 

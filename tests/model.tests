@@ -1,6 +1,6 @@
 // Makes calls in any order, with many requests out at once, and judges each result by a plain model
 // that compares every item with every other.
-import costlymap { CostlyMap, Request }
+import costlymap { CostlyMap, Costs, Request }
 import random
 
 const item_count = 6
@@ -8,6 +8,7 @@ const item_count = 6
 // What the caller has told the map about one item, since its last change.
 data Told {
   value: Int? = none,
+  was_looked_up: Bool = false,
   answers: List<Bool> = [],
   request_count: Size = 0,
   is_unreadable: Bool = false,
@@ -24,9 +25,13 @@ type World {
   issued: List<Issued> = [],
 }
 
+fn stage_costs(count: Size) -> List<costlymap.Cost> {
+  List.filled_by(count, stage => 10.pow(stage))
+}
+
 fn World.new(stage_count: Size) -> World {
   World {
-    map: CostlyMap.new(List.filled_by(stage_count, stage => 10.pow(stage))),
+    map: CostlyMap.new(stage_costs(stage_count)),
     stage_count,
     told: List.filled(item_count, Told {}),
   }
@@ -68,6 +73,23 @@ fn World.groups(self) -> List<List<Int>> {
   }
 
   groups
+}
+
+fn World.costs(self) -> Costs {
+  var costs = Costs {}
+  for item, told in @told {
+    if told.value is none and not told.was_looked_up { continue }
+    spent = stage_costs(told.request_count).sum()
+    rest = stage_costs(@stage_count).sum() - spent
+    costs.spent += spent
+    if told.is_unreadable or not @is_settled(item) {
+      costs.unresolved += rest
+    } else {
+      costs.avoided += rest
+    }
+  }
+
+  costs
 }
 
 // The steps, each of which is taken in both the map and the model.
@@ -134,6 +156,7 @@ fn World.next_request(edit self) {
 
 fn World.lookup(edit self, item: Int) {
   progress = @map.lookup(item)
+  @told[item].was_looked_up = true
   var askable = @others(item).filter(other => @can_ask(other, item))
   if @others(item).any(other => @can_ask(item, other)) { askable.push(item) }
 
@@ -169,6 +192,7 @@ fn World.reply(edit self, at: Size, feature: Bool?) {
 
 fn World.compare(self) {
   expect @map.items() == @stored and @map.size == @stored.size
+  expect @map.costs() == @costs()
   expect @map.unreadable_items() == @stored.filter(item => @told[item].is_unreadable)
   expect @map.pending_requests().map(request => (request.item, request.stage))
     == @issued.filter(issued => issued.is_live).map(live => (live.request.item, live.request.stage))
