@@ -7,6 +7,8 @@
 
 pub module
 
+part readers
+
 import ./prefixes { Prefixes }
 import ./roster { Entry, Roster, Stored }
 
