@@ -1,0 +1,43 @@
+// Runs large maps of the shapes that would show any work that grows with the square of their size.
+import costlymap { CostlyMap }
+
+const item_count = 1_000_000
+
+type Numbers = CostlyMap<Int, Int, ()>
+
+// At each stage, an item's feature is its number divided by that stage's divisor.
+table Shape         | divisors: [Int; 3]                   | requests_each: Int | group_count: Int {
+  all_different     | [1, 1, 1]                            | 1                  | 0
+  different_at_last | [item_count, item_count, 1]          | 3                  | 0
+  pairs             | [2, 2, 2]                            | 3                  | item_count / 2
+  all_equal         | [item_count, item_count, item_count] | 3                  | 1
+}
+
+type Pace = all_at_once | one_by_one
+
+fn run(shape: Shape, pace: Pace) {
+  var map = Numbers.new([1, 1, 1])
+  for item in 0..item_count {
+    map.insert(item, ())
+    if pace is :one_by_one {
+      _ = map.lookup_with(item, (other, stage) => other / shape.divisors[stage])
+    }
+  }
+
+  map.settle((item, stage) => item / shape.divisors[stage])
+  if map.groups().size != shape.group_count { panic("wrong number of groups") }
+  if map.costs().spent != item_count * shape.requests_each { panic("wrong number of requests") }
+
+  for item in 0..item_count { map.remove(item) }
+  if map.size != 0 { panic("some items are left") }
+}
+
+fn main() {
+  for shape in Shape.all {
+    for pace in Pace.all {
+      start = Clock.monotonic()
+      run(shape, pace)
+      Console.print("{shape.name}, {pace.name}: {(Clock.monotonic() - start).ms()} ms")
+    }
+  }
+}
