@@ -54,6 +54,7 @@ pub type CostlyMap<Item: Key + Copy + Owned, Feature: Key + Copy + Owned, Value:
   next_ticket: Size = 0,
   next_arrival: Size = 0,
 }
+  claim every _, entry in @roster.entries { @prefixes.is_path(entry.path) }
 
 // Returns an empty map whose keys have one stage for each of these costs. Put the cheapest first.
 pub fn CostlyMap.new(stage_costs: [Cost]) -> CostlyMap<Item, Feature, Value> {
@@ -111,7 +112,11 @@ fn CostlyMap.forget(edit self, item: Item) -> Stored<Value>? {
 
 // Returns a request that some insertion needs, and never returns it again. There's no need to
 // answer one before taking the next. After none, an answer may still lead to more requests.
-pub fn CostlyMap.next_request(edit self) -> Request<Item>? { @ask(try @roster.next_to_ask()) }
+pub fn CostlyMap.next_request(edit self) -> Request<Item>? {
+  claim if result is some(request) { (old self).ties_with_stored(request.item, request.stage) }
+
+  @ask(try @roster.next_to_ask())
+}
 
 // Looks for another stored item that's equal to this one, which needn't be stored itself. Call it
 // again after each answer, until it's done. Any other calls may come in between.
@@ -119,6 +124,14 @@ pub fn CostlyMap.next_request(edit self) -> Request<Item>? { @ask(try @roster.ne
 // The item's answers are remembered even if it isn't stored, so inserting it later asks for none of
 // them again. Until then, other items aren't compared with it.
 pub fn CostlyMap.lookup(edit self, item: Item) -> Progress<Item> {
+  claim if result is :needs(request) {
+    if request.item == item {
+      @ties_with_stored(item, request.stage)
+    } else {
+      @tie(item, request.item, request.stage)
+    }
+  }
+
   if not @roster.entries.has(item) { @roster.add(item, Entry {}) }
 
   if @is_set_aside(item) { return :done(:unreadable) }
@@ -128,6 +141,8 @@ pub fn CostlyMap.lookup(edit self, item: Item) -> Progress<Item> {
 }
 
 fn CostlyMap.ask(edit self, take item: Item) -> Request<Item> {
+  proved require @roster.can_ask(item)
+
   var entry = @roster.remove(item) else panic("only an item that has an entry is asked")
   (stage, ticket) = (entry.known().length, @next_ticket)
   @next_ticket += 1
@@ -259,4 +274,35 @@ fn CostlyMap.by_arrival(self, take items: List<Item>) -> List<Item> {
 
 fn CostlyMap.arrival(self, item: Item) -> Size {
   @roster.entries[item].stored?.arrival else panic("only stored items are put in order")
+}
+
+// The claims above are written in terms of these definitions.
+
+// The features that the caller has given for an item since its last change, in stage order.
+pub spec fn CostlyMap.answers(self, item: Item) -> [Feature] {
+  if @roster.entries.get(item) is some(entry) and entry.path.last() is some(known) {
+    @prefixes.features(known)
+  } else {
+    []
+  }
+}
+
+// Whether an item is stored, and hasn't been set aside.
+pub spec fn CostlyMap.is_member(self, item: Item) -> Bool {
+  @roster.entries.get(item) is some(entry)
+    and entry.stored is not none
+    and entry.status is not :unreadable
+}
+
+// Whether two items have answers for their first stages, and those are the same.
+pub spec fn CostlyMap.tie(self, a: Item, b: Item, stages: Size) -> Bool {
+  stages <= @answers(a).size
+    and stages <= @answers(b).size
+    and @answers(a)[..stages] == @answers(b)[..stages]
+}
+
+pub spec fn CostlyMap.ties_with_stored(self, item: Item, stages: Size) -> Bool {
+  any other, _ in @roster.entries {
+    other != item and @is_member(other) and @tie(item, other, stages)
+  }
 }

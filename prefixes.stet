@@ -19,12 +19,28 @@ pub type Prefixes<Feature: Key + Copy + Owned> {
   ids: Map<Link<Feature>, Size>,
   nodes: Map<Size, Node<Feature>>,
   next_id: Size,
+
+  // The features that each number stands for, even once it has been freed.
+  spellings: ProofOnly<List<List<Feature>>> = proof_only([[]]),
 }
+  claim @spellings.size == @next_id and @next_id > 0 and @spellings[0].size == 0
+  claim every link, id in @ids {
+    link.parent_id < id < @spellings.size
+      and @spellings[id] == @spellings[link.parent_id] + [link.feature]
+  }
+  claim every id, node in @nodes {
+    id < @spellings.size and @spellings[id].last() == node.link.feature
+  }
 
 pub fn Prefixes.new() -> Prefixes<Feature> { Prefixes { ids: Map(), nodes: Map(), next_id: 1 } }
 
 // Returns the prefix that is `parent` followed by `feature`. The caller holds it until `release`.
 pub fn Prefixes.extend(edit self, parent: Prefix, take feature: Feature) -> Prefix {
+  proved require @has_made(parent)
+  claim @has_made(result) and result.length == parent.length + 1
+  claim @features(result) == (old self).features(parent) + [old feature]
+  claim @keeps_all_of(old self)
+
   link = Link { parent_id: parent.id, feature }
   length = parent.length + 1
   if @ids.get(link) is some(id) {
@@ -34,6 +50,7 @@ pub fn Prefixes.extend(edit self, parent: Prefix, take feature: Feature) -> Pref
 
   id = @next_id
   @next_id += 1
+  @spellings = proof_only(@spellings + [@spellings[parent.id] + [link.feature]])
   @ids[link] = id
   @nodes[id] = Node { link, holders: 1 }
   Prefix { id, length }
@@ -41,6 +58,8 @@ pub fn Prefixes.extend(edit self, parent: Prefix, take feature: Feature) -> Pref
 
 // Undoes one `extend`. A prefix that nobody holds is freed, and its number is never used again.
 pub fn Prefixes.release(edit self, prefix: Prefix) {
+  claim @keeps_all_of(old self)
+
   edit node = @nodes[prefix.id]
   node.holders -= 1
   if node.holders == 0 {
@@ -51,7 +70,30 @@ pub fn Prefixes.release(edit self, prefix: Prefix) {
 
 // Returns the feature that a held prefix ends with.
 pub fn Prefixes.last_feature(self, prefix: Prefix) -> read Feature {
+  claim @features(prefix).last() == result
+
   @nodes[prefix.id].link.feature
 }
 
 pub fn Prefixes.is_empty(self) -> Bool { @nodes.is_empty() and @ids.is_empty() }
+
+// The features that a prefix stands for.
+pub spec fn Prefixes.features(self, prefix: Prefix) -> [Feature] {
+  if prefix.id < @spellings.size { @spellings[prefix.id] } else { [] }
+}
+
+pub spec fn Prefixes.has_made(self, prefix: Prefix) -> Bool {
+  prefix.id < @spellings.size and @spellings[prefix.id].size == prefix.length
+}
+
+// Each prefix that had been made still stands for the same features.
+pub spec fn Prefixes.keeps_all_of(self, earlier: Prefixes<Feature>) -> Bool {
+  earlier.spellings.is_prefix_of(@spellings)
+}
+
+// Each prefix in the list stands for the start of the last one.
+pub spec fn Prefixes.is_path(self, path: [Prefix]) -> Bool {
+  every prefix in path {
+    @has_made(prefix) and @features(prefix).is_prefix_of(@features(path[path.size - 1]))
+  }
+}

@@ -42,6 +42,19 @@ pub type Roster<Item: Key + Copy + Owned, Value: Owned> {
   // The classes that have a tie, and a member who can be asked for a feature that may break it.
   open: Set<Prefix>,
 }
+  claim every _, entry in @entries { entry.fits(@stage_count) }
+  claim every prefix: Prefix {
+    class_size(@classes, prefix) == member_count(@entries, prefix)
+  }
+  claim every prefix: Prefix {
+    every item: Item {
+      is_listed(@classes, prefix, item)
+        == (@entries.get(item) is some(entry) and entry.is_idle_at(prefix))
+    }
+  }
+  claim every prefix in @open {
+    prefix.length < @stage_count and class_size(@classes, prefix) >= 2
+  }
 
 pub fn Roster.new(stage_count: Size) -> Roster<Item, Value> {
   Roster { stage_count, entries: Map(), classes: Map(), open: Set() }
@@ -49,12 +62,21 @@ pub fn Roster.new(stage_count: Size) -> Roster<Item, Value> {
 
 pub fn Roster.add(edit self, item: Item, take entry: Entry<Value>) {
   require not @entries.has(item)
+  proved require entry.fits(@stage_count)
+  claim identical(@entries.get(item), some(old entry))
+  claim @differs_only_at(item, old self)
 
   if entry.is_member() {
     edit own = @classes.get_or_insert(entry.known(), Class {})
     if entry.status is :idle { own.idle.add(item) } else { own.asked_count += 1 }
 
-    for prefix in entry.path {
+    spec before = @classes
+    for at, prefix in entry.path {
+      invariant sizes_moved(before, @classes, entry, at, 1)
+      invariant every each in @open {
+        each.length < @stage_count and class_size(@classes, each) >= 2
+      }
+
       edit class = @classes.get_or_insert(prefix, Class {})
       class.size += 1
       if class.has_idle_tie() and prefix.length < @stage_count { @open.add(prefix) }
@@ -65,12 +87,21 @@ pub fn Roster.add(edit self, item: Item, take entry: Entry<Value>) {
 }
 
 pub fn Roster.remove(edit self, item: Item) -> Entry<Value>? {
+  claim identical(result, (old @entries).get(item)) and not @entries.has(item)
+  claim @differs_only_at(item, old self)
+
   entry = try @entries.swap_remove(item)
   if entry.is_member() {
     edit own = @classes[entry.known()]
     if entry.status is :idle { own.idle.swap_remove(item) } else { own.asked_count -= 1 }
 
-    for prefix in entry.path {
+    spec before = @classes
+    for at, prefix in entry.path {
+      invariant sizes_moved(before, @classes, entry, at, -1)
+      invariant every each in @open {
+        each.length < @stage_count and class_size(@classes, each) >= 2
+      }
+
       edit class = @classes[prefix]
       class.size -= 1
       if not class.has_idle_tie() { @open.swap_remove(prefix) }
@@ -88,8 +119,15 @@ pub fn Class.has_stragglers(self) -> Bool { @asked_count > 0 or not @idle.is_emp
 
 // Returns a member that ties with another, and hasn't been asked for its next feature.
 pub fn Roster.next_to_ask(self) -> Item? {
+  claim if result is some(item) {
+    @can_ask(item) and @has_other_member(item, @entries[item].known())
+  }
+
   if @open.is_empty() { return none }
-  @classes[@open.key_at(@open.size - 1)].idle.key_at(0)
+  prefix = @open.key_at(@open.size - 1)
+  item = @classes[prefix].idle.key_at(0)
+  proof counts_other_members(self, item, prefix)
+  item
 }
 
 // Whether every two members have either been told apart or found equal.
@@ -112,7 +150,17 @@ pub fn Roster.needs_feature(self, entry: Entry<Value>) -> Bool {
 // Returns an item to ask, so as to compare `item` with the members. Its own feature comes first,
 // and then those of the members that are closest to matching it.
 pub fn Roster.next_to_ask_for(self, item: Item) -> Item? {
+  claim if result is some(next) {
+    @can_ask(next)
+      and if next == item {
+        @has_other_member(item, @entries[item].known())
+      } else {
+        @entries[item].path.has(@entries[next].known())
+      }
+  }
+
   entry = @entries[item]
+  proof counts_other_members(self, item, entry.known())
   if entry.status is :idle and @needs_feature(entry) { return item }
 
   for prefix in reverse entry.path {
@@ -152,4 +200,101 @@ fn Roster.other_idle(self, item: Item, prefix: Prefix) -> Item? {
   }
 
   none
+}
+
+// The claims above are written in terms of these definitions.
+
+pub spec fn Entry.fits(self, stage_count: Int) -> Bool {
+  1 <= @path.size <= stage_count + (if @status is :idle { 1 } else { 0 })
+    and every length, prefix in @path { prefix.length == length }
+}
+
+pub spec fn Entry.is_in_class(self, prefix: Prefix) -> Bool {
+  @is_member() and prefix.length < @path.size and @path[prefix.length] == prefix
+}
+
+pub spec fn Entry.is_idle_at(self, prefix: Prefix) -> Bool {
+  @is_in_class(prefix) and @path.size == prefix.length + 1 and @status is :idle
+}
+
+pub spec fn Roster.differs_only_at(self, item: Item, earlier: Roster<Item, Value>) -> Bool {
+  @stage_count == earlier.stage_count and every other: Item {
+    other == item or identical(@entries.get(other), earlier.entries.get(other))
+  }
+}
+
+pub spec fn Roster.can_ask(self, item: Item) -> Bool {
+  @entries.get(item) is some(entry) and entry.status is :idle and entry.path.size <= @stage_count
+}
+
+pub spec fn Roster.has_other_member(self, item: Item, prefix: Prefix) -> Bool {
+  any other, entry in @entries { other != item and entry.is_in_class(prefix) }
+}
+
+spec fn member_count<Item: Key, Value: Owned>(
+  entries: Map<Item, Entry<Value>>,
+  prefix: Prefix,
+) -> Int {
+  entries.entry_list().count(pair => pair.value.is_in_class(prefix))
+}
+
+spec fn class_size<Item: Key + Copy + Owned>(
+  classes: Map<Prefix, Class<Item>>,
+  prefix: Prefix,
+) -> Int {
+  if classes.get(prefix) is some(class) { class.size } else { 0 }
+}
+
+spec fn is_listed<Item: Key + Copy + Owned>(
+  classes: Map<Prefix, Class<Item>>,
+  prefix: Prefix,
+  item: Item,
+) -> Bool {
+  classes.get(prefix) is some(class) and class.idle.has(item)
+}
+
+// The classes of the entry's first `done` prefixes have changed size by `change`, and that's all.
+spec fn sizes_moved<Item: Key + Copy + Owned, Value: Owned>(
+  before: Map<Prefix, Class<Item>>,
+  after: Map<Prefix, Class<Item>>,
+  entry: Entry<Value>,
+  done: Int,
+  change: Int,
+) -> Bool {
+  (every prefix: Prefix {
+    class_size(after, prefix)
+      == class_size(before, prefix)
+        + (if prefix.length < done and entry.is_in_class(prefix) { change } else { 0 })
+  })
+    and every prefix: Prefix {
+      every item: Item {
+        is_listed(after, prefix, item) == is_listed(before, prefix, item)
+      }
+    }
+}
+
+// A class's size tells whether it has a member besides `item`.
+proof fn counts_other_members<Item: Key + Copy + Owned, Value: Owned>(
+  roster: Roster<Item, Value>,
+  item: Item,
+  prefix: Prefix,
+) {
+  spec own = if roster.entries.get(item) is some(entry) and entry.is_in_class(prefix) {
+    1
+  } else {
+    0
+  }
+
+  claim (class_size(roster.classes, prefix) > own) == roster.has_other_member(item, prefix)
+
+  pairs = roster.entries.entry_list()
+  count_range(pairs, pair => pair.key != item and pair.value.is_in_class(prefix))
+  if roster.entries.position(item) is some(at) {
+    count_differs_at(
+      pairs,
+      at,
+      pair => pair.value.is_in_class(prefix),
+      pair => pair.key != item and pair.value.is_in_class(prefix),
+    )
+  }
 }
