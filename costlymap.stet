@@ -56,6 +56,12 @@ pub type CostlyMap<Item: Key + Copy + Owned, Feature: Key + Copy + Owned, Value:
 }
   claim every _, entry in @roster.entries { @prefixes.is_path(entry.path) }
 
+  // Only a change or a removal makes the map forget a request or an answer.
+  claim every pub method except [mark_changed, remove] { @remembers_all_of(old self) }
+
+  // A request that has been answered or withdrawn is never pending again.
+  claim every pub method { @revives_no_request_of(old self) }
+
 // Returns an empty map whose keys have one stage for each of these costs. Put the cheapest first.
 pub fn CostlyMap.new(stage_costs: [Cost]) -> CostlyMap<Item, Feature, Value> {
   // With no stages, all items would be called equal without a look at any.
@@ -68,6 +74,9 @@ pub fn CostlyMap.new(stage_costs: [Cost]) -> CostlyMap<Item, Feature, Value> {
 // their own value. If the item ties with another, its insertion pauses here, and `next_request`
 // says what it needs.
 pub fn CostlyMap.insert(edit self, item: Item, take value: Value) -> ignorable Value? {
+  claim identical(@get(item), some(old value)) and @differs_only_at(item, old self)
+  claim @answers(item) == (old self).answers(item)
+
   var entry = @roster.remove(item) else Entry<Value> {}
   var previous: Value? = none
   if edit entry.stored is some(stored) {
@@ -93,12 +102,18 @@ pub fn CostlyMap.items(self) -> List<Item> { @stored_where(_ => true) }
 // Forgets an item's answers, and withdraws any request for it. If it's stored, it keeps its value
 // and is compared afresh, even if it had been set aside.
 pub fn CostlyMap.mark_changed(edit self, item: Item) {
+  claim @has_forgotten(item) and @differs_only_at(item, old self)
+  claim identical(@get(item), (old self).get(item))
+
   stored = @forget(item) else return
   @roster.add(item, Entry { stored })
 }
 
 // Forgets all about an item, even one that was only looked up, and returns its value.
 pub fn CostlyMap.remove(edit self, item: Item) -> ignorable Value? {
+  claim @has_forgotten(item) and @differs_only_at(item, old self)
+  claim @get(item) is none and identical(result, (old self).get(item))
+
   stored = try @forget(item)
   @size -= 1
   stored.value
@@ -114,6 +129,7 @@ fn CostlyMap.forget(edit self, item: Item) -> Stored<Value>? {
 // answer one before taking the next. After none, an answer may still lead to more requests.
 pub fn CostlyMap.next_request(edit self) -> Request<Item>? {
   claim if result is some(request) { (old self).ties_with_stored(request.item, request.stage) }
+  claim if result is some(request) { @has_just_made(request, old self) }
 
   @ask(try @roster.next_to_ask())
 }
@@ -124,6 +140,7 @@ pub fn CostlyMap.next_request(edit self) -> Request<Item>? {
 // The item's answers are remembered even if it isn't stored, so inserting it later asks for none of
 // them again. Until then, other items aren't compared with it.
 pub fn CostlyMap.lookup(edit self, item: Item) -> Progress<Item> {
+  claim if result is :needs(request) { @has_just_made(request, old self) }
   claim if result is :needs(request) {
     if request.item == item {
       @ties_with_stored(item, request.stage)
@@ -176,6 +193,15 @@ pub fn CostlyMap.answer(
   request: Request<Item>,
   take feature: Feature,
 ) -> ignorable Bool {
+  claim result == (old self).is_pending(request) and not @is_pending(request)
+  claim if result {
+    @answers(request.item) == (old self).answers(request.item) + [old feature]
+      and @answers(request.item).size == request.stage + 1
+      and @differs_only_at(request.item, old self)
+  } else {
+    identical(self, old self)
+  }
+
   if not @is_pending(request) { return false }
   var entry = @roster.remove(request.item) else panic("a pending request has an entry")
   entry.path.push(@prefixes.extend(entry.known(), feature))
@@ -188,6 +214,13 @@ pub fn CostlyMap.answer(
 // comparisons until it's marked changed. Returns false, and changes nothing, if the request is no
 // longer pending.
 pub fn CostlyMap.set_aside(edit self, request: Request<Item>) -> ignorable Bool {
+  claim result == (old self).is_pending(request) and not @is_pending(request)
+  claim if result {
+    @is_set_aside(request.item) and @differs_only_at(request.item, old self)
+  } else {
+    identical(self, old self)
+  }
+
   if not @is_pending(request) { return false }
   var entry = @roster.remove(request.item) else panic("a pending request has an entry")
   entry.status = :unreadable
@@ -206,6 +239,8 @@ pub fn CostlyMap.unreadable_items(self) -> List<Item> {
 
 // Returns the answer that's remembered for one of an item's stages.
 pub fn CostlyMap.feature(self, item: Item, stage: Size) -> read Feature? {
+  claim result == @answers(item).get(stage)
+
   entry = try @roster.entries.get(item)
   @prefixes.last_feature(try entry.path.get(stage + 1))
 }
@@ -305,4 +340,53 @@ pub spec fn CostlyMap.ties_with_stored(self, item: Item, stages: Size) -> Bool {
   any other, _ in @roster.entries {
     other != item and @is_member(other) and @tie(item, other, stages)
   }
+}
+
+// How many of an item's stages have been requested since its last change.
+pub spec fn CostlyMap.request_count(self, item: Item) -> Int {
+  @answers(item).size
+    + (if @roster.entries.get(item) is some(entry) and entry.status is not :idle { 1 } else { 0 })
+}
+
+// The request is for the first of its item's stages that hadn't been requested, and now that has.
+pub spec fn CostlyMap.has_just_made(
+  self,
+  request: Request<Item>,
+  earlier: CostlyMap<Item, Feature, Value>,
+) -> Bool {
+  @is_pending(request)
+    and earlier.next_ticket <= request.ticket < @next_ticket
+    and earlier.request_count(request.item) == request.stage
+    and @request_count(request.item) == request.stage + 1
+}
+
+pub spec fn CostlyMap.remembers_all_of(self, earlier: CostlyMap<Item, Feature, Value>) -> Bool {
+  every item: Item {
+    @request_count(item) >= earlier.request_count(item)
+      and earlier.answers(item).is_prefix_of(@answers(item))
+  }
+}
+
+pub spec fn CostlyMap.revives_no_request_of(
+  self,
+  earlier: CostlyMap<Item, Feature, Value>,
+) -> Bool {
+  @next_ticket >= earlier.next_ticket and every request: Request<Item> {
+    if request.ticket < earlier.next_ticket and @is_pending(request) { earlier.is_pending(request) }
+  }
+}
+
+pub spec fn CostlyMap.has_forgotten(self, item: Item) -> Bool {
+  @request_count(item) == 0
+    and every request: Request<Item> { request.item != item or not @is_pending(request) }
+}
+
+// Every other item has the value, the answers and the pending request that it had.
+pub spec fn CostlyMap.differs_only_at(
+  self,
+  item: Item,
+  earlier: CostlyMap<Item, Feature, Value>,
+) -> Bool {
+  @roster.differs_only_at(item, earlier.roster)
+    and every other: Item { other == item or @answers(other) == earlier.answers(other) }
 }
