@@ -54,6 +54,7 @@ pub type CostlyMap<Item: Key + Copy + Owned, Feature: Key + Copy + Owned, Value:
   next_ticket: Size = 0,
   next_arrival: Size = 0,
 }
+  claim @roster.stage_count == @stage_costs.size
   claim every _, entry in @roster.entries { @prefixes.is_path(entry.path) }
 
   // Only a change or a removal makes the map forget a request or an answer.
@@ -66,6 +67,7 @@ pub type CostlyMap<Item: Key + Copy + Owned, Feature: Key + Copy + Owned, Value:
 pub fn CostlyMap.new(stage_costs: [Cost]) -> CostlyMap<Item, Feature, Value> {
   // With no stages, all items would be called equal without a look at any.
   require not stage_costs.is_empty()
+  claim result.stage_costs == stage_costs and every item: Item { result.has_forgotten(item) }
 
   CostlyMap { stage_costs, prefixes: Prefixes.new(), roster: Roster.new(stage_costs.size) }
 }
@@ -140,6 +142,10 @@ pub fn CostlyMap.next_request(edit self) -> Request<Item>? {
 // The item's answers are remembered even if it isn't stored, so inserting it later asks for none of
 // them again. Until then, other items aren't compared with it.
 pub fn CostlyMap.lookup(edit self, item: Item) -> Progress<Item> {
+  claim if result is :done(:equal_to(other)) {
+    other != item and @is_member(other) and @agree(item, other)
+  }
+
   claim if result is :needs(request) { @has_just_made(request, old self) }
   claim if result is :needs(request) {
     if request.item == item {
@@ -159,6 +165,12 @@ pub fn CostlyMap.lookup(edit self, item: Item) -> Progress<Item> {
 
 fn CostlyMap.ask(edit self, take item: Item) -> Request<Item> {
   proved require @roster.can_ask(item)
+  claim result.item == old item and result.stage == (old self).answers(result.item).size
+  claim @has_just_made(result, old self) and @differs_only_at(result.item, old self)
+  claim @answers(result.item) == (old self).answers(result.item)
+  claim if (old @roster).has_other_member(result.item, (old @roster).entries[result.item].known()) {
+    @ties_with_stored(result.item, result.stage)
+  }
 
   var entry = @roster.remove(item) else panic("only an item that has an entry is asked")
   (stage, ticket) = (entry.known().length, @next_ticket)
@@ -248,12 +260,18 @@ pub fn CostlyMap.feature(self, item: Item, stage: Size) -> read Feature? {
 // Returns each group of two or more stored items that agree at every stage. A group's items are in
 // the order that they were inserted, and the groups are in the order of their first items.
 pub fn CostlyMap.groups(self) -> List<List<Item>> fails Unsettled {
+  claim if succeeds {
+    every group in result { @is_group(group) }
+  }
+
   if not @roster.is_settled() { fail Unsettled {} }
 
   var groups = List<List<Item>>()
   for prefix, class in @roster.classes {
+    invariant every group in groups { @is_group(group) }
+
     if prefix.length == @roster.stage_count and class.idle.size >= 2 {
-      groups.push(@by_arrival(class.idle.keys()))
+      groups.push(@group_at(prefix))
     }
   }
 
@@ -261,10 +279,29 @@ pub fn CostlyMap.groups(self) -> List<List<Item>> fails Unsettled {
   groups
 }
 
+fn CostlyMap.group_at(self, key: prefixes.Prefix) -> List<Item> {
+  proved require key.length == @stage_costs.size
+  claim if @roster.classes[key].idle.size >= 2 { @is_group(result) }
+
+  items = @roster.classes[key].idle.keys()
+  prove every item in items {
+    @is_member(item)
+      and @answers(item) == @prefixes.features(key)
+      and @answers(item).size == key.length
+  }
+
+  prove every item in items { items.count_of(item) == 1 }
+  @by_arrival(items)
+}
+
 // Returns all the other stored items that agree with this one at every stage, in the order that
 // they were inserted. It fails if there may be more, so first finish the insertions, and then a
 // lookup of the item if it isn't stored.
 pub fn CostlyMap.equals_of(self, item: Item) -> List<Item> fails Unsettled {
+  claim if succeeds {
+    every other in result { other != item and @is_member(other) and @agree(item, other) }
+  }
+
   if @is_set_aside(item) { return [] }
   unknown = Entry<Value> {}
   entry = @roster.entries.get(item) else unknown
@@ -303,6 +340,8 @@ fn CostlyMap.stored_where(self, is_wanted: fn(Entry<Value>) -> Bool) -> List<Ite
 }
 
 fn CostlyMap.by_arrival(self, take items: List<Item>) -> List<Item> {
+  claim is_permutation(result, old items)
+
   items.sort_by_int(item => @arrival(item))
   items
 }
@@ -334,6 +373,17 @@ pub spec fn CostlyMap.tie(self, a: Item, b: Item, stages: Size) -> Bool {
   stages <= @answers(a).size
     and stages <= @answers(b).size
     and @answers(a)[..stages] == @answers(b)[..stages]
+}
+
+// Whether two items have answers for every stage, and those are all the same.
+pub spec fn CostlyMap.agree(self, a: Item, b: Item) -> Bool {
+  @answers(a).size == @stage_costs.size and @answers(a) == @answers(b)
+}
+
+pub spec fn CostlyMap.is_group(self, items: [Item]) -> Bool {
+  items.size >= 2 and every item in items {
+    @is_member(item) and @agree(item, items[0]) and items.count_of(item) == 1
+  }
 }
 
 pub spec fn CostlyMap.ties_with_stored(self, item: Item, stages: Size) -> Bool {
