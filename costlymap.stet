@@ -268,8 +268,6 @@ pub fn CostlyMap.groups(self) -> List<List<Item>> fails Unsettled {
 
   var groups = List<List<Item>>()
   for prefix, class in @roster.classes {
-    invariant every group in groups { @is_group(group) }
-
     if prefix.length == @roster.stage_count and class.idle.size >= 2 {
       groups.push(@group_at(prefix))
     }

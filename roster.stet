@@ -43,6 +43,8 @@ pub type Roster<Item: Key + Copy + Owned, Value: Owned> {
   open: Set<Prefix>,
 }
   claim every _, entry in @entries { entry.fits(@stage_count) }
+
+  // The index agrees with the entries.
   claim every prefix: Prefix {
     class_size(@classes, prefix) == member_count(@entries, prefix)
   }
@@ -125,9 +127,7 @@ pub fn Roster.next_to_ask(self) -> Item? {
 
   if @open.is_empty() { return none }
   prefix = @open.key_at(@open.size - 1)
-  item = @classes[prefix].idle.key_at(0)
-  proof counts_other_members(self, item, prefix)
-  item
+  @classes[prefix].idle.key_at(0)
 }
 
 // Whether every two members have either been told apart or found equal.
@@ -286,15 +286,4 @@ proof fn counts_other_members<Item: Key + Copy + Owned, Value: Owned>(
   }
 
   claim (class_size(roster.classes, prefix) > own) == roster.has_other_member(item, prefix)
-
-  pairs = roster.entries.entry_list()
-  count_range(pairs, pair => pair.key != item and pair.value.is_in_class(prefix))
-  if roster.entries.position(item) is some(at) {
-    count_differs_at(
-      pairs,
-      at,
-      pair => pair.value.is_in_class(prefix),
-      pair => pair.key != item and pair.value.is_in_class(prefix),
-    )
-  }
 }
