@@ -23,6 +23,8 @@ pub type Request<Item: Key + Copy + Owned> {
   ticket: Size,
 }
 
+pub Request is Equal
+
 // What a lookup found out. `equal_to` holds another item, which is stored and agrees at every
 // stage.
 pub type Verdict<Item: Key + Copy + Owned> = equal_to(Item) | distinct | unreadable

@@ -194,8 +194,8 @@ fn World.compare(self) {
   expect @map.items() == @stored and @map.size == @stored.size
   expect @map.costs() == @costs()
   expect @map.unreadable_items() == @stored.filter(item => @told[item].is_unreadable)
-  expect @map.pending_requests().map(request => (request.item, request.stage))
-    == @issued.filter(issued => issued.is_live).map(live => (live.request.item, live.request.stage))
+  expect @map.pending_requests()
+    == @issued.filter(issued => issued.is_live).map(live => live.request)
 
   if @readable().all(item => @is_settled(item)) {
     expect @map.groups() == @groups()
