@@ -15,3 +15,17 @@
 5. An unreadable item is set aside, and the others are sorted out without it.
 6. Once I've answered every request, no two equal, readable items are left apart.
 7. The cost that's reported as avoided is only for work that I was never asked to do.
+
+## Other rules
+- Inserting an item again replaces its value and nothing else. It isn't a change.
+- Equal items each keep their own value. A group has at least two items.
+- Lists of items are in the order of insertion, and groups in the order of their first items.
+- A lookup never finds the item itself. It stops at the first equal item that it knows of, which
+  needn't be the oldest.
+- An item that was only looked up is compared with stored items, and with no others.
+- Even a first stage isn't requested until there's a second item. Requests come in no promised order.
+- An item that's set aside keeps its value, counts in `size`, and is equal to nothing.
+- If a closure fails, its item is set aside, and the failure goes to the caller.
+- A request counts as spent once it's made. An item's other stages count as avoided only while it's
+  told apart from the rest, and as unresolved if it's unreadable or may still tie.
+- Stages are asked for in the order given, even if their costs don't rise.

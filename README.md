@@ -2,3 +2,91 @@
 
 A map whose keys are revealed in stages of rising cost. It asks for the next stage of a key only
 when that's needed to tell two entries apart.
+
+To find duplicate files, you compare their sizes, then their opening bytes, and their whole contents
+only as a last resort. This package does that for any items and any ladder of features. It remembers
+each answer, groups the items that agree at every stage, and reports the cost avoided. It does no
+input or output itself.
+
+## Start here
+Add it with `stet add DIR local/costlymap`, where DIR is this folder.
+
+A `CostlyMap<Item, Feature, Value>` stores a Value for each Item. An Item is your cheap name for a
+thing, such as a path or an id, and its key is one Feature for each stage. If the stages have
+different types, make Feature a variant.
+
+```stet
+import local/costlymap { CostlyMap }
+
+// Two words are anagrams if they have the same length, and then the same letters.
+fn feature_of(word: Str, stage: Size) -> List<u8> {
+  if stage == 0 { "{word.size}".bytes } else { word.bytes.sorted() }
+}
+
+fn main() {
+  var words = CostlyMap<Text, List<u8>, Int>.new([1, 20])  // This is what each stage costs.
+  for page, word in ["stone", "cat", "notes", "giraffe"] { words.insert(word, page) }
+
+  // The insertions have paused, and the map now asks for what they need.
+  while words.next_request() is some(request) {
+    words.answer(request, feature_of(request.item, request.stage))
+  }
+
+  for group in words.groups() { Console.print(group.join(" = ")) }  // stone = notes
+  Console.print("avoided {words.costs().avoided}")  // avoided 40
+
+  if words.lookup_with("act", (word, stage) => feature_of(word, stage)) is :equal_to(found) {
+    page = words.get(found) else panic("a lookup only finds stored items")
+    Console.print("{found} is on page {page}")  // cat is on page 1
+  }
+}
+```
+
+demo/main.stet finds the duplicate files in a folder, and carries on past those it can't read. Build
+it with `stet build demo/main.stet -o tmp/demo`, and run `tmp/demo FOLDER`.
+
+## Calls
+| Call | What it does |
+|-|-|
+| `insert(item, value)` | Stores a value. If the item ties with another, the insertion pauses. |
+| `next_request()` | Returns an `item` and a `stage` that a paused insertion needs, or none. |
+| `lookup(item)` | Takes a step toward finding an equal stored item. It returns `:needs(request)`, `:waiting` for a request that's already out, or `:done` with `:equal_to(other)`, `:distinct` or `:unreadable`. |
+| `answer(request, feature)` | Gives the map a feature. It returns false if the request is no longer pending. |
+| `set_aside(request)` | Says that the feature can't be read. The others go on without that item. |
+| `settle(read)`, `insert_with(item, value, read)`, `lookup_with(item, read)` | Answer the requests with a closure, which returns none for what it can't read. |
+| `mark_changed(item)` | Forgets the item's answers, and gives an unreadable item another try. |
+| `remove(item)` | Forgets the item altogether, and returns its value. |
+| `groups()`, `equals_of(item)` | Return the equal items. They fail with `Unsettled` if more answers could add to them. |
+| `costs()`, `costs_by(cost_of)` | Return the cost `spent`, `avoided` and `unresolved`, by the stages' costs or by your own for each item. |
+| `get(item)`, `feature(item, stage)`, `items()`, `size`, `unreadable_items()`, `is_set_aside(item)`, `pending_requests()`, `is_pending(request)` | Say what the map holds, and ask for nothing. |
+
+- To work in parallel, take several requests and answer them in any order.
+- The map can't see that an item has changed. Call `mark_changed`, even for an item that you've only
+  looked up, since its answers are remembered too. They take memory until you `remove` it.
+- Items are only as equal as their features say. If the last is a hash, choose one that won't collide.
+
+A call about one item takes time in proportion to the stages answered so far, however large the map
+is, apart from the list that `equals_of` returns. A million numbers with three stages took 1 to 2.5
+seconds to insert, group and remove, in at most 600 MB.
+
+## What's proved
+- Items that `lookup`, `groups` or `equals_of` calls equal have an answer for every stage, and the
+  same ones. None that they return has been set aside.
+- A feature is requested only for an item whose answers for all earlier stages match another's. That
+  other is a stored item that hasn't been set aside, or the item that's being looked up.
+- No feature is requested twice, unless its item was marked changed or removed in between.
+- Marking an item changed or removing it forgets its answers and no other item's. An answer to a
+  request from before then is never accepted.
+
+The proofs are checked for Int items, with Int features and with the demo's, and are about calls
+that return. Those of the calls that take a closure cover only the closures in this project.
+
+## What's only tested
+- That no equal items are missed: answering every request settles the map, `groups` and `equals_of`
+  are then complete, and `:distinct` is right.
+- That an unreadable item holds up no others.
+- The costs, the order of the lists, and that a closure's answers reach the right requests.
+- That no call panics, and that removed items' features are freed.
+
+The main test compares the map with a plain model, over random calls with many requests out at once.
+That a map has at least one stage, and that no cost is negative, is checked at run time.
