@@ -1,6 +1,6 @@
 // Makes calls in any order, with many requests out at once, and judges each result by a plain model
 // that compares every item with every other.
-import costlymap { CostlyMap, Costs, Request }
+import costlymap { CostlyMap, Costs, Request, Unsettled, Verdict }
 import random
 
 const item_count = 6
@@ -17,13 +17,8 @@ data Told {
 // A request stays on the list after it's spent, so that a later step can try it again.
 data Issued { request: Request<Int>, is_live: Bool }
 
-type World {
-  map: CostlyMap<Int, Bool, Int>,
-  stage_count: Size,
-  told: List<Told>,
-  stored: List<Int> = [],
-  issued: List<Issued> = [],
-}
+type Model { stage_count: Size, told: List<Told>, stored: List<Int> = [] }
+type World { map: CostlyMap<Int, Bool, Int>, model: Model, issued: List<Issued> = [] }
 
 fn stage_costs(count: Size) -> List<costlymap.Cost> {
   List.filled_by(count, stage => 10.pow(stage))
@@ -32,40 +27,63 @@ fn stage_costs(count: Size) -> List<costlymap.Cost> {
 fn World.new(stage_count: Size) -> World {
   World {
     map: CostlyMap.new(stage_costs(stage_count)),
-    stage_count,
-    told: List.filled(item_count, Told {}),
+    model: Model { stage_count, told: List.filled(item_count, Told {}) },
   }
 }
 
 // The model.
 
-fn World.readable(self) -> List<Int> { @stored.filter(item => not @told[item].is_unreadable) }
-fn World.others(self, item: Int) -> List<Int> { @readable().filter(other => other != item) }
+fn Model.readable(self) -> List<Int> { @stored.filter(item => not @told[item].is_unreadable) }
+fn Model.others(self, item: Int) -> List<Int> { @readable().filter(other => other != item) }
 
-fn World.tie(self, a: Int, b: Int, stages: Size) -> Bool {
+fn Model.tie(self, a: Int, b: Int, stages: Size) -> Bool {
   (first, second) = (@told[a].answers, @told[b].answers)
   first.size >= stages and second.size >= stages and first[..stages] == second[..stages]
 }
 
-fn World.equals(self, item: Int) -> List<Int> {
+fn Model.equals(self, item: Int) -> List<Int> {
   @others(item).filter(other => @tie(item, other, @stage_count))
 }
 
 // Whether it takes a's next feature to tell a from b.
-fn World.needs(self, a: Int, b: Int) -> Bool {
+fn Model.needs(self, a: Int, b: Int) -> Bool {
   known = @told[a].answers.size
   known < @stage_count and @tie(a, b, known)
 }
 
-fn World.can_ask(self, a: Int, b: Int) -> Bool {
+fn Model.can_ask(self, a: Int, b: Int) -> Bool {
   @needs(a, b) and @told[a].request_count == @told[a].answers.size
 }
 
-fn World.is_settled(self, item: Int) -> Bool {
+fn Model.is_settled(self, item: Int) -> Bool {
   @others(item).all(other => not @needs(item, other) and not @needs(other, item))
 }
 
-fn World.groups(self) -> List<List<Int>> {
+// Returns the items that some insertion needs a feature of, and hasn't yet asked.
+fn Model.askable(self) -> List<Int> {
+  @readable().filter(item => @others(item).any(other => @can_ask(item, other)))
+}
+
+// Returns the same for a lookup of this item, which asks for nothing once it has a verdict.
+fn Model.askable_for(self, item: Int) -> List<Int> {
+  if not @verdicts(item).is_empty() { return [] }
+  var askable = @others(item).filter(other => @can_ask(other, item))
+  if @others(item).any(other => @can_ask(item, other)) { askable.push(item) }
+  askable
+}
+
+// Returns each verdict that would be right for a lookup. There's none if it can't be finished yet.
+fn Model.verdicts(self, item: Int) -> List<Verdict<Int>> {
+  if @told[item].is_unreadable { return [:unreadable] }
+  if @equals(item).is_empty() and @is_settled(item) { return [:distinct] }
+  @equals(item).map(other => Verdict<Int>.equal_to(other))
+}
+
+fn Model.is_waiting(self, item: Int) -> Bool {
+  @verdicts(item).is_empty() and @askable_for(item).is_empty()
+}
+
+fn Model.groups(self) -> List<List<Int>> {
   var groups = List<List<Int>>()
   for item in @readable() {
     group = @readable().filter(other => @tie(item, other, @stage_count))
@@ -75,7 +93,7 @@ fn World.groups(self) -> List<List<Int>> {
   groups
 }
 
-fn World.costs(self) -> Costs {
+fn Model.costs(self) -> Costs {
   var costs = Costs {}
   for item, told in @told {
     if told.value is none and not told.was_looked_up { continue }
@@ -92,6 +110,49 @@ fn World.costs(self) -> Costs {
   costs
 }
 
+fn Model.insert(edit self, item: Int, value: Int) {
+  @told[item].value = value
+  @stored.push_unique(item)
+}
+
+fn Model.note_request(edit self, item: Int, stage: Size) {
+  expect stage == @told[item].request_count
+  @told[item].request_count += 1
+}
+
+fn Model.note_reply(edit self, item: Int, feature: Bool?) {
+  edit told = @told[item]
+  if feature is some(given) { told.answers.push(given) } else { told.is_unreadable = true }
+}
+
+// A closure gives each of a list of readings in turn, and after those, features that tie.
+type Reading = feature(Bool) | unreadable | failure
+
+data ReadFailed { item: Int }
+
+type Reader { readings: List<Reading>, call_count: Size = 0, failed_at: Int? = none }
+
+fn Reader.read(edit self, edit model: Model, item: Int, stage: Size) -> Bool? {
+  expect @failed_at is none
+  reading = @readings.get(@call_count) else Reading.feature(true)
+  @call_count += 1
+
+  feature = if reading is :feature(given) { some(given) } else { none }
+  model.note_request(item, stage)
+  model.note_reply(item, feature)
+  if reading is :failure {
+    @failed_at = item
+    fail ReadFailed { item }
+  }
+
+  feature
+}
+
+fn Reader.read_for(edit self, sought: Int, edit model: Model, item: Int, stage: Size) -> Bool? {
+  expect model.askable_for(sought).has(item)
+  @read(edit model, item, stage)
+}
+
 // The steps, each of which is taken in both the map and the model.
 
 type Item = Int where 0 <= it < item_count
@@ -105,73 +166,106 @@ type Step =
   | next_request
   | answer(u8, Bool)
   | set_aside(u8)
+  | settle(List<Reading>)
+  | lookup_with(Item, List<Reading>)
+  | insert_with(Item, Int, List<Reading>)
 
 fn World.take_step(edit self, step: Step) {
   match step {
     :insert(item, value) => {
-      expect @map.insert(item, value) == @told[item].value
-      @told[item].value = value
-      @stored.push_unique(item)
+      expect @map.insert(item, value) == @model.told[item].value
+      @model.insert(item, value)
     }
     :lookup(item) => @lookup(item)
     :mark_changed(item) => {
       @map.mark_changed(item)
-      @start_over(item, @told[item].value)
+      @start_over(item, @model.told[item].value)
     }
     :remove(item) => {
-      expect @map.remove(item) == @told[item].value
-      @stored.retain(other => other != item)
+      expect @map.remove(item) == @model.told[item].value
+      @model.stored.retain(other => other != item)
       @start_over(item, none)
     }
     :next_request => @next_request()
     :answer(back, feature) => if back < @issued.size { @reply(@issued.size - 1 - back, feature) }
     :set_aside(back) => if back < @issued.size { @reply(@issued.size - 1 - back, none) }
+    :settle(readings) => @settle(Reader { readings })
+    :lookup_with(item, readings) => @lookup_with(item, none, Reader { readings })
+    :insert_with(item, value, readings) => @lookup_with(item, value, Reader { readings })
   }
 
   @compare()
 }
 
 fn World.start_over(edit self, item: Int, value: Int?) {
-  @told[item] = Told { value }
+  @model.told[item] = Told { value }
   for edit issued in @issued {
     if issued.request.item == item { issued.is_live = false }
   }
 }
 
 fn World.note(edit self, request: Request<Int>) {
-  expect request.stage == @told[request.item].request_count
-  @told[request.item].request_count += 1
+  @model.note_request(request.item, request.stage)
   @issued.push(Issued { request, is_live: true })
 }
 
 fn World.next_request(edit self) {
-  askable = @readable().filter(item => @others(item).any(other => @can_ask(item, other)))
   if @map.next_request() is some(request) {
-    expect askable.has(request.item)
+    expect @model.askable().has(request.item)
     @note(request)
   } else {
-    expect askable.is_empty()
+    expect @model.askable().is_empty()
   }
 }
 
 fn World.lookup(edit self, item: Int) {
-  progress = @map.lookup(item)
-  @told[item].was_looked_up = true
-  var askable = @others(item).filter(other => @can_ask(other, item))
-  if @others(item).any(other => @can_ask(item, other)) { askable.push(item) }
-
-  if @told[item].is_unreadable {
-    expect progress is :done(:unreadable)
-  } else if not @equals(item).is_empty() {
-    expect progress is :done(:equal_to(other)) and @equals(item).has(other)
-  } else if @is_settled(item) {
-    expect progress is :done(:distinct)
-  } else if progress is :needs(request) {
-    expect askable.has(request.item)
-    @note(request)
-  } else {
-    expect progress is :waiting and askable.is_empty()
+  @model.told[item].was_looked_up = true
+  match @map.lookup(item) {
+    :done(verdict) => expect @model.verdicts(item).has(verdict)
+    :needs(request) => {
+      expect @model.askable_for(item).has(request.item)
+      @note(request)
+    }
+    :waiting => expect @model.is_waiting(item)
   }
+}
+
+fn World.settle(edit self, take reader: Reader) {
+  @map.settle((item, stage) => {
+    expect @model.askable().has(item)
+    reader.read(edit @model, item, stage)
+  }) catch failure {
+    expect reader.failed_at == failure.item
+    return
+  }
+
+  expect reader.failed_at is none and @model.askable().is_empty()
+}
+
+// Calls `insert_with` if there's a value, and otherwise `lookup_with`.
+fn World.lookup_with(edit self, item: Int, value: Int?, take reader: Reader) {
+  @model.told[item].was_looked_up = true
+  verdict = {
+    if value is some(given) {
+      @model.insert(item, given)
+      @map.insert_with(
+        item,
+        given,
+        (other, stage) => reader.read_for(item, edit @model, other, stage),
+      )
+    } else {
+      @map.lookup_with(item, (other, stage) => reader.read_for(item, edit @model, other, stage))
+    }
+  } catch failure {
+    match failure {
+      ReadFailed(failed) => expect reader.failed_at == failed.item
+      Unsettled(_) => expect reader.failed_at is none and @model.is_waiting(item)
+    }
+
+    return
+  }
+
+  expect reader.failed_at is none and @model.verdicts(item).has(verdict)
 }
 
 fn World.reply(edit self, at: Size, feature: Bool?) {
@@ -186,30 +280,32 @@ fn World.reply(edit self, at: Size, feature: Bool?) {
   if not is_accepted { return }
 
   @issued[at].is_live = false
-  edit told = @told[request.item]
-  if feature is some(bit) { told.answers.push(bit) } else { told.is_unreadable = true }
+  @model.note_reply(request.item, feature)
 }
 
 fn World.compare(self) {
-  expect @map.items() == @stored and @map.size == @stored.size
-  expect @map.costs() == @costs()
-  expect @map.unreadable_items() == @stored.filter(item => @told[item].is_unreadable)
+  expect @map.items() == @model.stored and @map.size == @model.stored.size
+  expect @map.costs() == @model.costs()
+  expect @map.unreadable_items() == @model.stored.filter(item => @model.told[item].is_unreadable)
   expect @map.pending_requests()
     == @issued.filter(issued => issued.is_live).map(live => live.request)
 
-  if @readable().all(item => @is_settled(item)) {
-    expect @map.groups() == @groups()
+  if @model.readable().all(item => @model.is_settled(item)) {
+    expect @map.groups() == @model.groups()
   } else {
-    expect @map.groups() fails costlymap.Unsettled {}
+    expect @map.groups() fails Unsettled {}
   }
 
-  for item, told in @told {
+  for item, told in @model.told {
     expect @map.get(item) == told.value
-    for stage in 0..=@stage_count { expect @map.feature(item, stage) == told.answers.get(stage) }
-    if told.is_unreadable or @is_settled(item) {
-      expect @map.equals_of(item) == @equals(item)
+    for stage in 0..=@model.stage_count {
+      expect @map.feature(item, stage) == told.answers.get(stage)
+    }
+
+    if told.is_unreadable or @model.is_settled(item) {
+      expect @map.equals_of(item) == @model.equals(item)
     } else {
-      expect @map.equals_of(item) fails costlymap.Unsettled {}
+      expect @map.equals_of(item) fails Unsettled {}
     }
   }
 }
@@ -222,7 +318,7 @@ fn World.finish(edit self) {
     @reply(at, true)
   }
 
-  expect @map.groups() == @groups()
+  expect @map.groups() == @model.groups()
   for item in 0..item_count { @take_step(:remove(item)) }
 }
 
@@ -253,5 +349,33 @@ test "the map agrees with the model on long, busy runs" {
   set_time_limit(120s)
   var rng = random.new(u64(each(0..25))), world = World.new(each(1..=4))
   for _ in 0..400 { world.take_step(busy_step(edit rng)) }
+  world.finish()
+}
+
+fn busy_readings(edit rng: random.Rng) -> List<Reading> {
+  List<Reading>.filled_by(rng.below(8), _ => match rng.below(8) {
+    0 => :failure
+    1 => :unreadable
+    else => :feature(rng.below(5) > 0)
+  })
+}
+
+// Closures use up the work quickly, so these runs also change more items.
+fn busy_step_with_closures(edit rng: random.Rng) -> Step {
+  item = rng.below(item_count)
+  match rng.below(16) {
+    0 => :settle(busy_readings(edit rng))
+    1 | 2 => :lookup_with(item, busy_readings(edit rng))
+    3 | 4 => :insert_with(item, rng.below(100), busy_readings(edit rng))
+    5 | 6 => :mark_changed(item)
+    7 => :remove(item)
+    else => busy_step(edit rng)
+  }
+}
+
+test "the map agrees with the model when closures answer some of the requests" {
+  set_time_limit(120s)
+  var rng = random.new(u64(each(0..15))), world = World.new(each(1..=4))
+  for _ in 0..200 { world.take_step(busy_step_with_closures(edit rng)) }
   world.finish()
 }
