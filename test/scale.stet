@@ -32,6 +32,19 @@ fn run(shape: Shape, pace: Pace) {
   if map.size != 0 { panic("some items are left") }
 }
 
+// Items 2n and 2n + 1 are equal, and stage n tells them from all that come after them.
+fn run_long_ladder(stage_count: Size) {
+  var map = Numbers.new(List.filled(stage_count, 1))
+  for item in 0..2 * stage_count { map.insert(item, ()) }
+  map.settle((item, stage) => if item / 2 == stage { 1 } else { 0 })
+  if map.groups() != List.filled_by(stage_count, n => List.filled_by(2, at => 2 * n + at)) {
+    panic("wrong groups")
+  }
+
+  for item in 0..2 * stage_count { map.remove(item) }
+  if map.size != 0 { panic("some items are left") }
+}
+
 fn main() {
   for shape in Shape.all {
     for pace in Pace.all {
@@ -40,4 +53,8 @@ fn main() {
       Console.print("{shape.name}, {pace.name}: {(Clock.monotonic() - start).ms()} ms")
     }
   }
+
+  start = Clock.monotonic()
+  run_long_ladder(200)
+  Console.print("a long ladder: {(Clock.monotonic() - start).ms()} ms")
 }

@@ -3,13 +3,17 @@
 import costlymap { CostlyMap, Costs, Request, Unsettled, Verdict }
 import random
 
-const item_count = 6
+// With so few items and features, random steps often name the same ones.
+const few_items = 6
+
+type Item = Int where 0 <= it < few_items
+type Feature = Int where 0 <= it <= 1
 
 // What the caller has told the map about one item, since its last change.
 data Told {
   value: Int? = none,
   was_looked_up: Bool = false,
-  answers: List<Bool> = [],
+  answers: List<Int> = [],
   request_count: Size = 0,
   is_unreadable: Bool = false,
 }
@@ -18,13 +22,14 @@ data Told {
 data Issued { request: Request<Int>, is_live: Bool }
 
 type Model { stage_count: Size, told: List<Told>, stored: List<Int> = [] }
-type World { map: CostlyMap<Int, Bool, Int>, model: Model, issued: List<Issued> = [] }
+type World { map: CostlyMap<Int, Int, Int>, model: Model, issued: List<Issued> = [] }
 
+// Each stage has a cost of its own, so that a total shows if one is taken for another.
 fn stage_costs(count: Size) -> List<costlymap.Cost> {
-  List.filled_by(count, stage => 10.pow(stage))
+  List.filled_by(count, stage => 10.pow(stage % 10) + stage / 10)
 }
 
-fn World.new(stage_count: Size) -> World {
+fn World.new(stage_count: Size, item_count: Size = few_items) -> World {
   World {
     map: CostlyMap.new(stage_costs(stage_count)),
     model: Model { stage_count, told: List.filled(item_count, Told {}) },
@@ -120,21 +125,21 @@ fn Model.note_request(edit self, item: Int, stage: Size) {
   @told[item].request_count += 1
 }
 
-fn Model.note_reply(edit self, item: Int, feature: Bool?) {
+fn Model.note_reply(edit self, item: Int, feature: Int?) {
   edit told = @told[item]
   if feature is some(given) { told.answers.push(given) } else { told.is_unreadable = true }
 }
 
 // A closure gives each of a list of readings in turn, and after those, features that tie.
-type Reading = feature(Bool) | unreadable | failure
+type Reading = feature(Feature) | unreadable | failure
 
 data ReadFailed { item: Int }
 
 type Reader { readings: List<Reading>, call_count: Size = 0, failed_at: Int? = none }
 
-fn Reader.read(edit self, edit model: Model, item: Int, stage: Size) -> Bool? {
+fn Reader.read(edit self, edit model: Model, item: Int, stage: Size) -> Int? {
   expect @failed_at is none
-  reading = @readings.get(@call_count) else Reading.feature(true)
+  reading = @readings.get(@call_count) else Reading.feature(0)
   @call_count += 1
 
   feature = if reading is :feature(given) { some(given) } else { none }
@@ -148,14 +153,12 @@ fn Reader.read(edit self, edit model: Model, item: Int, stage: Size) -> Bool? {
   feature
 }
 
-fn Reader.read_for(edit self, sought: Int, edit model: Model, item: Int, stage: Size) -> Bool? {
+fn Reader.read_for(edit self, sought: Int, edit model: Model, item: Int, stage: Size) -> Int? {
   expect model.askable_for(sought).has(item)
   @read(edit model, item, stage)
 }
 
 // The steps, each of which is taken in both the map and the model.
-
-type Item = Int where 0 <= it < item_count
 
 // A u8 picks a request, counting back from the newest.
 type Step =
@@ -164,7 +167,7 @@ type Step =
   | mark_changed(Item)
   | remove(Item)
   | next_request
-  | answer(u8, Bool)
+  | answer(u8, Feature)
   | set_aside(u8)
   | settle(List<Reading>)
   | lookup_with(Item, List<Reading>)
@@ -172,20 +175,10 @@ type Step =
 
 fn World.take_step(edit self, step: Step) {
   match step {
-    :insert(item, value) => {
-      expect @map.insert(item, value) == @model.told[item].value
-      @model.insert(item, value)
-    }
+    :insert(item, value) => @insert(item, value)
     :lookup(item) => @lookup(item)
-    :mark_changed(item) => {
-      @map.mark_changed(item)
-      @start_over(item, @model.told[item].value)
-    }
-    :remove(item) => {
-      expect @map.remove(item) == @model.told[item].value
-      @model.stored.retain(other => other != item)
-      @start_over(item, none)
-    }
+    :mark_changed(item) => @mark_changed(item)
+    :remove(item) => @remove(item)
     :next_request => @next_request()
     :answer(back, feature) => if back < @issued.size { @reply(@issued.size - 1 - back, feature) }
     :set_aside(back) => if back < @issued.size { @reply(@issued.size - 1 - back, none) }
@@ -195,6 +188,22 @@ fn World.take_step(edit self, step: Step) {
   }
 
   @compare()
+}
+
+fn World.insert(edit self, item: Int, value: Int) {
+  expect @map.insert(item, value) == @model.told[item].value
+  @model.insert(item, value)
+}
+
+fn World.mark_changed(edit self, item: Int) {
+  @map.mark_changed(item)
+  @start_over(item, @model.told[item].value)
+}
+
+fn World.remove(edit self, item: Int) {
+  expect @map.remove(item) == @model.told[item].value
+  @model.stored.retain(other => other != item)
+  @start_over(item, none)
 }
 
 fn World.start_over(edit self, item: Int, value: Int?) {
@@ -268,10 +277,10 @@ fn World.lookup_with(edit self, item: Int, value: Int?, take reader: Reader) {
   expect reader.failed_at is none and @model.verdicts(item).has(verdict)
 }
 
-fn World.reply(edit self, at: Size, feature: Bool?) {
+fn World.reply(edit self, at: Size, feature: Int?) {
   request = @issued[at].request
-  is_accepted = if feature is some(bit) {
-    @map.answer(request, bit)
+  is_accepted = if feature is some(given) {
+    @map.answer(request, given)
   } else {
     @map.set_aside(request)
   }
@@ -315,11 +324,14 @@ fn World.finish(edit self) {
   loop {
     @next_request()
     at = @issued.find_where(issued => issued.is_live) else break
-    @reply(at, true)
+    @reply(at, 0)
   }
 
   expect @map.groups() == @model.groups()
-  for item in 0..item_count { @take_step(:remove(item)) }
+  for item in 0..@model.told.size {
+    @remove(item)
+    @compare()
+  }
 }
 
 type StageCount = Int where 1 <= it <= 4
@@ -330,9 +342,13 @@ test "the map agrees with the model" (stage_count: StageCount, steps: List<Step>
   world.finish()
 }
 
+fn mostly_zero(edit rng: random.Rng) -> Feature {
+  if rng.below(5) > 0 { 0 } else { 1 }
+}
+
 // Most steps move the work on and most answers tie, so that items get to the last stage.
 fn busy_step(edit rng: random.Rng) -> Step {
-  item = rng.below(item_count)
+  item = rng.below(few_items)
   match rng.below(40) {
     0 => :remove(item)
     1 => :mark_changed(item)
@@ -340,8 +356,8 @@ fn busy_step(edit rng: random.Rng) -> Step {
     3..=6 => :insert(item, rng.below(100))
     7..=13 => :lookup(item)
     14..=20 => :next_request
-    21..=24 => :answer(u8(rng.below(20)), true)
-    else => :answer(u8(rng.below(3)), rng.below(5) > 0)
+    21..=24 => :answer(u8(rng.below(20)), 0)
+    else => :answer(u8(rng.below(3)), mostly_zero(edit rng))
   }
 }
 
@@ -356,13 +372,13 @@ fn busy_readings(edit rng: random.Rng) -> List<Reading> {
   List<Reading>.filled_by(rng.below(8), _ => match rng.below(8) {
     0 => :failure
     1 => :unreadable
-    else => :feature(rng.below(5) > 0)
+    else => :feature(mostly_zero(edit rng))
   })
 }
 
 // Closures use up the work quickly, so these runs also change more items.
 fn busy_step_with_closures(edit rng: random.Rng) -> Step {
-  item = rng.below(item_count)
+  item = rng.below(few_items)
   match rng.below(16) {
     0 => :settle(busy_readings(edit rng))
     1 | 2 => :lookup_with(item, busy_readings(edit rng))
@@ -377,5 +393,53 @@ test "the map agrees with the model when closures answer some of the requests" {
   set_time_limit(120s)
   var rng = random.new(u64(each(0..15))), world = World.new(each(1..=4))
   for _ in 0..200 { world.take_step(busy_step_with_closures(edit rng)) }
+  world.finish()
+}
+
+// Returns keys that branch off one another at any stage, in many ways. Some never do.
+fn branching_keys(edit rng: random.Rng, item_count: Size, stage_count: Size) -> List<List<Int>> {
+  var keys: List<List<Int>> = [List.filled_by(stage_count, _ => rng.below(1000))]
+  while keys.size < item_count {
+    var key = copy keys[rng.below(keys.size)]
+    if keys.size % 3 != 0 { key[rng.below(stage_count)] = rng.below(1000) }
+    keys.push(key)
+  }
+
+  keys
+}
+
+// Answers one of the requests that are out, and returns false if there's none.
+fn World.answer_any(edit self, edit rng: random.Rng, keys: [List<Int>]) -> ignorable Bool {
+  live = List.filled_by(@issued.size, at => at).filter(at => @issued[at].is_live)
+  at = rng.choice(live) else return false
+  request = @issued[at].request
+  @reply(at, if rng.below(300) == 0 { none } else { keys[request.item][request.stage] })
+  true
+}
+
+test "the map agrees with the model on a long ladder, with more items and many features" {
+  set_time_limit(120s)
+  (item_count, stage_count) = each((20, 7), (12, 20), (7, 70))
+  var rng = random.new(u64(each(0..3))), world = World.new(stage_count, item_count)
+  keys = branching_keys(edit rng, item_count, stage_count)
+  for item in 0..item_count / 2 { world.insert(item, item) }
+
+  var deepest = 0
+  for step in 0..4 * item_count * stage_count {
+    item = rng.below(item_count)
+    if step % (4 * stage_count) == 0 {
+      if rng.below(2) == 0 { world.mark_changed(item) } else { world.remove(item) }
+    } else if step % stage_count == 0 {
+      world.insert(item, step)
+    } else {
+      if rng.below(2) == 0 { world.lookup(item) } else { world.next_request() }
+      if rng.below(4) > 0 { world.answer_any(edit rng, keys) }
+    }
+
+    if step % 5 == 0 { world.compare() }
+    deepest = max(deepest, world.model.told[item].answers.size)
+  }
+
+  expect deepest == stage_count
   world.finish()
 }
