@@ -1,6 +1,9 @@
 # Notes
 
 ## Open questions
+- **May the package use Random, to tell maps apart by itself?** Here it doesn't, since every program
+  that imports it would have to grant that. But without a port, two maps that got the same calls are
+  the same value. So a map refuses another's request only if the caller gave them different ids.
 - **Does removing an item count as marking it changed?** SPEC.md has no removal. Here it does: a
   removed item's answers are forgotten, and are asked for again if it comes back. Keeping them
   would let a new file at an old path be called a copy of something that it isn't.
@@ -15,6 +18,7 @@
 5. An unreadable item is set aside, and the others are sorted out without it.
 6. Once I've answered every request, no two equal, readable items are left apart.
 7. The cost that's reported as avoided is only for work that I was never asked to do.
+8. A map never accepts a request from a map with another id.
 
 ## Other rules
 - Inserting an item again replaces its value and nothing else. It isn't a change.

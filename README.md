@@ -48,6 +48,7 @@ it with `stet build demo/main.stet -o tmp/demo`, and run `tmp/demo FOLDER`.
 ## Calls
 | Call | What it does |
 |-|-|
+| `new(stage_costs, id)` | Makes an empty map. The `id` is optional, and tells its requests from another map's. |
 | `insert(item, value)` | Stores a value. If the item ties with another, the insertion pauses. |
 | `next_request()` | Returns an `item` and a `stage` that a paused insertion needs, or none. |
 | `lookup(item)` | Takes a step toward finding an equal stored item. It returns `:needs(request)`, `:waiting` for a request that's already out, or `:done` with `:equal_to(other)`, `:distinct` or `:unreadable`. |
@@ -61,6 +62,9 @@ it with `stet build demo/main.stet -o tmp/demo`, and run `tmp/demo FOLDER`.
 | `get(item)`, `feature(item, stage)`, `items()`, `size`, `unreadable_items()`, `is_set_aside(item)`, `pending_requests()`, `is_pending(request)` | Say what the map holds, and ask for nothing. |
 
 - To work in parallel, take several requests and answer them in any order.
+- **If you have several maps, give each its own id,** as in `new([1, 20], id: 2)`, and they'll refuse
+  each other's requests. Maps with the same id may accept them, and keep a wrong feature. That goes
+  for any two that were given no id, and for a map and its copy.
 - The map can't see that an item has changed. Call `mark_changed`, even for an item that you've only
   looked up, since its answers are remembered too. They take memory until you `remove` it.
 - Items are only as equal as their features say. If the last is a hash, choose one that won't collide.

@@ -16,10 +16,11 @@ import ./roster { Entry, Roster, Stored }
 pub type Cost = Int where it >= 0
 
 // Asks the caller for `item`'s feature at `stage`, which counts from 0. Give it back only to the
-// map that made it.
+// map that made it. Another map can only tell that it's a stranger's if their ids differ.
 pub type Request<Item: Key + Copy + Owned> {
   pub readonly item: Item,
   pub readonly stage: Size,
+  map_id: Int,
   ticket: Size,
 }
 
@@ -50,6 +51,7 @@ Unsettled is Shown {
 
 pub type CostlyMap<Item: Key + Copy + Owned, Feature: Key + Copy + Owned, Value: Owned> {
   pub readonly size: Size = 0,  // This counts the stored items, including those set aside.
+  id: Int,
   stage_costs: List<Cost>,
   prefixes: Prefixes<Feature>,
   roster: Roster<Item, Value>,
@@ -65,13 +67,19 @@ pub type CostlyMap<Item: Key + Copy + Owned, Feature: Key + Copy + Owned, Value:
   // A request that has been answered or withdrawn is never pending again.
   claim every pub method { @revives_no_request_of(old self) }
 
+  claim every pub method { @id == old @id and @stage_costs == old @stage_costs }
+
 // Returns an empty map whose keys have one stage for each of these costs. Put the cheapest first.
-pub fn CostlyMap.new(stage_costs: [Cost]) -> CostlyMap<Item, Feature, Value> {
+//
+// If you have several maps, give each its own `id`, and they'll refuse each other's requests. The
+// package can't pick one for you, since it uses no ports, not even Random.
+pub fn CostlyMap.new(stage_costs: [Cost], id: Int = 0) -> CostlyMap<Item, Feature, Value> {
   // With no stages, all items would be called equal without a look at any.
   require not stage_costs.is_empty()
-  claim result.stage_costs == stage_costs and every item: Item { result.has_forgotten(item) }
+  claim result.stage_costs == stage_costs and result.id == id
+  claim every item: Item { result.has_forgotten(item) }
 
-  CostlyMap { stage_costs, prefixes: Prefixes.new(), roster: Roster.new(stage_costs.size) }
+  CostlyMap { id, stage_costs, prefixes: Prefixes.new(), roster: Roster.new(stage_costs.size) }
 }
 
 // Stores a value for an item, and returns the value that the same item had. Equal items each keep
@@ -179,12 +187,15 @@ fn CostlyMap.ask(edit self, take item: Item) -> Request<Item> {
   @next_ticket += 1
   entry.status = :asked(ticket)
   @roster.add(item, entry)
-  Request { item, stage, ticket }
+  Request { item, stage, map_id: @id, ticket }
 }
 
 // Whether the map would still accept an answer to this request.
 pub fn CostlyMap.is_pending(self, request: Request<Item>) -> Bool {
-  @roster.entries.get(request.item) is some(entry)
+  claim if result { request.map_id == @id }
+
+  request.map_id == @id
+    and @roster.entries.get(request.item) is some(entry)
     and entry.status == :asked(request.ticket)
     and entry.known().length == request.stage
 }
@@ -193,7 +204,7 @@ pub fn CostlyMap.is_pending(self, request: Request<Item>) -> Bool {
 pub fn CostlyMap.pending_requests(self) -> List<Request<Item>> {
   var requests = @roster.entries.filter_map((item, entry) => {
     :asked(ticket) = entry.status else return none
-    some(Request { item, stage: entry.known().length, ticket })
+    some(Request { item, stage: entry.known().length, map_id: @id, ticket })
   })
 
   requests.sort_by_int(request => request.ticket)

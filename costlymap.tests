@@ -3,8 +3,8 @@
 type Words = CostlyMap<Text, u8, Int>
 
 // Returns a map in which each word's value is its position, and nothing has been requested.
-fn map_of(words: [Str]) -> Words {
-  var map = Words.new([1, 10, 100])
+fn map_of(words: [Str], id: Int = 0) -> Words {
+  var map = Words.new([1, 10, 100], id)
   for at, word in words { map.insert(word, at) }
   map
 }
@@ -79,6 +79,17 @@ test "a second answer to a request is refused" {
   request = must_request(edit map)
   expect reply(edit map, request) and not map.answer(request, 'x')
   expect map.feature(request.item, 0) == 'c' and map.feature(request.item, 1) is none
+}
+
+test "a map refuses the request of a map with another id, even if it made one just like it" {
+  var first = map_of(["cat", "cow"], id: 1), second = map_of(["cat", "cow"], id: 2)
+  (foreign, own) = (must_request(edit first), must_request(edit second))
+  expect foreign.item == own.item and foreign.stage == own.stage and foreign != own
+
+  expect not second.is_pending(foreign)
+  expect not second.answer(foreign, 'x') and not second.set_aside(foreign)
+  expect second.feature(own.item, 0) is none and second.pending_requests() == [own]
+  expect reply(edit second, own) and reply(edit first, foreign)
 }
 
 // Finishes a lookup, and returns its verdict and its requests, in the order that they were made.
