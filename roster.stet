@@ -49,6 +49,9 @@ pub type Roster<Item: Key + Copy + Owned, Value: Owned> {
     class_size(@classes, prefix) == member_count(@entries, prefix)
   }
   claim every prefix: Prefix {
+    class_asked_count(@classes, prefix) == asked_count(@entries, prefix)
+  }
+  claim every prefix: Prefix {
     every item: Item {
       is_listed(@classes, prefix, item)
         == (@entries.get(item) is some(entry) and entry.is_idle_at(prefix))
@@ -56,6 +59,9 @@ pub type Roster<Item: Key + Copy + Owned, Value: Owned> {
   }
   claim every prefix in @open {
     prefix.length < @stage_count and class_size(@classes, prefix) >= 2
+  }
+  claim every prefix: Prefix {
+    if prefix.length < @stage_count and has_idle_tie(@classes, prefix) { @open.has(prefix) }
   }
 
 pub fn Roster.new(stage_count: Size) -> Roster<Item, Value> {
@@ -79,6 +85,12 @@ pub fn Roster.add(edit self, item: Item, take entry: Entry<Value>) {
         each.length < @stage_count and class_size(@classes, each) >= 2
       }
 
+      invariant every each: Prefix {
+        if each.length < @stage_count and has_idle_tie(@classes, each) {
+          @open.has(each) or (each == entry.known() and at <= each.length)
+        }
+      }
+
       edit class = @classes.get_or_insert(prefix, Class {})
       class.size += 1
       if class.has_idle_tie() and prefix.length < @stage_count { @open.add(prefix) }
@@ -97,11 +109,19 @@ pub fn Roster.remove(edit self, item: Item) -> Entry<Value>? {
     edit own = @classes[entry.known()]
     if entry.status is :idle { own.idle.swap_remove(item) } else { own.asked_count -= 1 }
 
+    prove every prefix: Prefix {
+      asked_count(@entries, prefix) <= member_count(@entries, prefix)
+    }
+
     spec before = @classes
     for at, prefix in entry.path {
       invariant sizes_moved(before, @classes, entry, at, -1)
       invariant every each in @open {
         each.length < @stage_count and class_size(@classes, each) >= 2
+      }
+
+      invariant every each: Prefix {
+        if each.length < @stage_count and has_idle_tie(@classes, each) { @open.has(each) }
       }
 
       edit class = @classes[prefix]
@@ -125,6 +145,19 @@ pub fn Roster.next_to_ask(self) -> Item? {
     @can_ask(item) and @has_other_member(item, @entries[item].known())
   }
 
+  claim if result is none {
+    every item, entry in @entries {
+      not (entry.is_member() and entry.status is :idle and @is_tied(item))
+    }
+  }
+
+  prove every item, entry in @entries {
+    if entry.is_member() and entry.status is :idle and @is_tied(item) { @open.has(entry.known()) }
+  } by {
+    counts_other_members(self, item, entry.known())
+    prove is_listed(@classes, entry.known(), item)
+  }
+
   if @open.is_empty() { return none }
   prefix = @open.key_at(@open.size - 1)
   @classes[prefix].idle.key_at(0)
@@ -132,6 +165,30 @@ pub fn Roster.next_to_ask(self) -> Item? {
 
 // Whether every two members have either been told apart or found equal.
 pub fn Roster.is_settled(self) -> Bool {
+  claim result == every item, entry in @entries { not (entry.is_member() and @is_tied(item)) }
+
+  prove every item, entry in @entries {
+    if entry.is_member() and @is_tied(item) {
+      @classes.get(entry.known()) is some(class) and class.size >= 2 and class.has_stragglers()
+    }
+  } by {
+    counts_other_members(self, item, entry.known())
+    finds_stragglers(self, entry.known())
+  }
+
+  prove every prefix, class in @classes {
+    if prefix.length != @stage_count and class.size >= 2 and class.has_stragglers() {
+      any item, entry in @entries { entry.is_member() and @is_tied(item) }
+    }
+  } by {
+    finds_stragglers(self, prefix)
+    prove every item, entry in @entries {
+      if entry.ends_at(prefix) { @is_tied(item) }
+    } by {
+      counts_other_members(self, item, prefix)
+    }
+  }
+
   @classes.all((prefix, class) => {
     prefix.length == @stage_count or class.size < 2 or not class.has_stragglers()
   })
@@ -159,11 +216,22 @@ pub fn Roster.next_to_ask_for(self, item: Item) -> Item? {
       }
   }
 
+  claim if result is none { not (@entries[item].status is :idle and @is_tied(item)) }
+  claim if result is none {
+    every prefix in @entries[item].path {
+      prefix.length == @stage_count or not @has_other_idle(item, prefix)
+    }
+  }
+
   entry = @entries[item]
   proof counts_other_members(self, item, entry.known())
   if entry.status is :idle and @needs_feature(entry) { return item }
 
-  for prefix in reverse entry.path {
+  for at, prefix in reverse entry.path {
+    invariant every each in entry.path[at..] {
+      each.length == @stage_count or not @has_other_idle(item, each)
+    }
+
     if prefix.length < @stage_count and @other_idle(item, prefix) is some(other) { return other }
   }
 
@@ -172,6 +240,16 @@ pub fn Roster.next_to_ask_for(self, item: Item) -> Item? {
 
 // Whether every other member has either been told apart from this entry or found equal to it.
 pub fn Roster.is_settled_for(self, entry: Entry<Value>) -> Bool {
+  proved require entry.fits(@stage_count)
+  claim result == (not @has_tie(entry) and not @has_straggler_before(entry))
+
+  prove every prefix in entry.path {
+    (@classes.get(prefix) is some(class) and class.has_stragglers())
+      == any _, other in @entries { other.ends_at(prefix) }
+  } by {
+    finds_stragglers(self, prefix)
+  }
+
   not @needs_feature(entry) and entry.path[..entry.known().length].all(prefix => {
     not (@classes.get(prefix) is some(class) and class.has_stragglers())
   })
@@ -179,12 +257,36 @@ pub fn Roster.is_settled_for(self, entry: Entry<Value>) -> Bool {
 
 // Returns another member that's known to agree with `item` at every stage.
 pub fn Roster.find_equal(self, item: Item) -> Item? {
+  claim if result is some(other) {
+    other != item
+      and @entries.get(other) is some(entry)
+      and entry.path.size == @stage_count + 1
+      and entry.is_idle_at(@entries[item].known())
+  }
+
+  claim if result is none {
+    @entries[item].path.size <= @stage_count or not @has_other_member(item, @entries[item].known())
+  }
+
   known = @entries[item].known()
   if known.length == @stage_count { @other_idle(item, known) } else { none }
 }
 
 // Returns the members that are known to agree with `entry` at every stage.
 pub fn Roster.equal_members(self, entry: Entry<Value>) -> List<Item> {
+  proved require entry.fits(@stage_count)
+  claim every item: Item {
+    result.has(item)
+      == (entry.path.size == @stage_count + 1
+        and @entries.get(item) is some(other)
+        and other.is_in_class(entry.known()))
+  }
+
+  prove every item: Item {
+    is_listed(@classes, entry.known(), item)
+      == (@entries.get(item) is some(other) and other.is_idle_at(entry.known()))
+  }
+
   known = entry.known()
   if known.length == @stage_count and @classes.get(known) is some(class) {
     class.idle.keys()
@@ -194,6 +296,13 @@ pub fn Roster.equal_members(self, entry: Entry<Value>) -> List<Item> {
 }
 
 fn Roster.other_idle(self, item: Item, prefix: Prefix) -> Item? {
+  claim (result is not none) == @has_other_idle(item, prefix)
+  claim if result is some(other) { other != item and is_listed(@classes, prefix, other) }
+
+  prove every other, entry in @entries {
+    entry.is_idle_at(prefix) == is_listed(@classes, prefix, other)
+  }
+
   class = try @classes.get(prefix)
   for other in class.idle {
     if other != item { return other }
@@ -213,8 +322,14 @@ pub spec fn Entry.is_in_class(self, prefix: Prefix) -> Bool {
   @is_member() and prefix.length < @path.size and @path[prefix.length] == prefix
 }
 
-pub spec fn Entry.is_idle_at(self, prefix: Prefix) -> Bool {
-  @is_in_class(prefix) and @path.size == prefix.length + 1 and @status is :idle
+pub spec fn Entry.ends_at(self, prefix: Prefix) -> Bool {
+  @is_in_class(prefix) and @path.size == prefix.length + 1
+}
+
+pub spec fn Entry.is_idle_at(self, prefix: Prefix) -> Bool { @ends_at(prefix) and @status is :idle }
+
+pub spec fn Entry.is_asked_at(self, prefix: Prefix) -> Bool {
+  @ends_at(prefix) and @status is not :idle
 }
 
 pub spec fn Roster.differs_only_at(self, item: Item, earlier: Roster<Item, Value>) -> Bool {
@@ -231,6 +346,30 @@ pub spec fn Roster.has_other_member(self, item: Item, prefix: Prefix) -> Bool {
   any other, entry in @entries { other != item and entry.is_in_class(prefix) }
 }
 
+pub spec fn Roster.has_other_idle(self, item: Item, prefix: Prefix) -> Bool {
+  any other, entry in @entries { other != item and entry.is_idle_at(prefix) }
+}
+
+// Whether an item has a stage left, and another member has all of its answers.
+pub spec fn Roster.is_tied(self, item: Item) -> Bool {
+  @entries.get(item) is some(entry)
+    and 1 <= entry.path.size <= @stage_count
+    and @has_other_member(item, entry.known())
+}
+
+// The same, for an entry that needn't be in the roster.
+pub spec fn Roster.has_tie(self, entry: Entry<Value>) -> Bool {
+  1 <= entry.path.size <= @stage_count
+    and member_count(@entries, entry.known()) > (if entry.is_member() { 1 } else { 0 })
+}
+
+// Whether some member has fewer answers than this entry, and they all match.
+pub spec fn Roster.has_straggler_before(self, entry: Entry<Value>) -> Bool {
+  any _, other in @entries {
+    1 <= other.path.size < entry.path.size and other.ends_at(entry.path[other.path.size - 1])
+  }
+}
+
 spec fn member_count<Item: Key, Value: Owned>(
   entries: Map<Item, Entry<Value>>,
   prefix: Prefix,
@@ -238,11 +377,32 @@ spec fn member_count<Item: Key, Value: Owned>(
   entries.entry_list().count(pair => pair.value.is_in_class(prefix))
 }
 
+spec fn asked_count<Item: Key, Value: Owned>(
+  entries: Map<Item, Entry<Value>>,
+  prefix: Prefix,
+) -> Int {
+  entries.entry_list().count(pair => pair.value.is_asked_at(prefix))
+}
+
 spec fn class_size<Item: Key + Copy + Owned>(
   classes: Map<Prefix, Class<Item>>,
   prefix: Prefix,
 ) -> Int {
   if classes.get(prefix) is some(class) { class.size } else { 0 }
+}
+
+spec fn class_asked_count<Item: Key + Copy + Owned>(
+  classes: Map<Prefix, Class<Item>>,
+  prefix: Prefix,
+) -> Int {
+  if classes.get(prefix) is some(class) { class.asked_count } else { 0 }
+}
+
+spec fn has_idle_tie<Item: Key + Copy + Owned>(
+  classes: Map<Prefix, Class<Item>>,
+  prefix: Prefix,
+) -> Bool {
+  classes.get(prefix) is some(class) and class.has_idle_tie()
 }
 
 spec fn is_listed<Item: Key + Copy + Owned>(
@@ -263,8 +423,9 @@ spec fn sizes_moved<Item: Key + Copy + Owned, Value: Owned>(
 ) -> Bool {
   (every prefix: Prefix {
     class_size(after, prefix)
-      == class_size(before, prefix)
-        + (if prefix.length < done and entry.is_in_class(prefix) { change } else { 0 })
+        == class_size(before, prefix)
+          + (if prefix.length < done and entry.is_in_class(prefix) { change } else { 0 })
+      and class_asked_count(after, prefix) == class_asked_count(before, prefix)
   })
     and every prefix: Prefix {
       every item: Item {
@@ -286,4 +447,23 @@ proof fn counts_other_members<Item: Key + Copy + Owned, Value: Owned>(
   }
 
   claim (class_size(roster.classes, prefix) > own) == roster.has_other_member(item, prefix)
+}
+
+// A class tells whether some member's answers end at its prefix.
+proof fn finds_stragglers<Item: Key + Copy + Owned, Value: Owned>(
+  roster: Roster<Item, Value>,
+  prefix: Prefix,
+) {
+  claim (roster.classes.get(prefix) is some(class) and class.has_stragglers())
+    == any _, entry in roster.entries { entry.ends_at(prefix) }
+
+  prove (class_asked_count(roster.classes, prefix) > 0)
+    == any _, entry in roster.entries { entry.is_asked_at(prefix) }
+  prove every item, entry in roster.entries {
+    entry.is_idle_at(prefix) == is_listed(roster.classes, prefix, item)
+  }
+
+  if roster.classes.get(prefix) is some(class) and not class.idle.is_empty() {
+    prove is_listed(roster.classes, prefix, class.idle.key_at(0))
+  }
 }
