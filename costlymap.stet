@@ -7,9 +7,9 @@
 
 pub module
 
-part readers
+part readers, lemmas
 
-import ./prefixes { Prefixes }
+import ./prefixes { Prefix, Prefixes }
 import ./roster { Entry, Roster, Stored }
 
 // What one feature costs to work out, in any unit that the caller likes.
@@ -60,6 +60,12 @@ pub type CostlyMap<Item: Key + Copy + Owned, Feature: Key + Copy + Owned, Value:
 }
   claim @roster.stage_count == @stage_costs.size
   claim every _, entry in @roster.entries { @prefixes.is_path(entry.path) }
+  claim every _, entry in @roster.entries { @prefixes.is_chain(entry.path) }
+
+  // A feature is kept for just as long as some item has it as an answer.
+  claim every prefix: Prefix {
+    prefix.length == 0 or @prefixes.holder_count(prefix) == @roster.holder_count(prefix)
+  }
 
   // Only a change or a removal makes the map forget a request or an answer.
   claim every pub method except [mark_changed, remove] { @remembers_all_of(old self) }
@@ -133,7 +139,17 @@ pub fn CostlyMap.remove(edit self, item: Item) -> ignorable Value? {
 
 fn CostlyMap.forget(edit self, item: Item) -> Stored<Value>? {
   entry = try @roster.remove(item)
-  for prefix in entry.path[1..] { @prefixes.release(prefix) }
+  spec before = @prefixes
+  for at in 1..entry.path.size {
+    invariant @prefixes.keeps_all_of(before)
+    invariant every prefix: Prefix {
+      @prefixes.holder_count(prefix)
+        == before.holder_count(prefix) - Int(1 <= prefix.length < at and entry.holds(prefix))
+    }
+
+    @prefixes.release(entry.path[at])
+  }
+
   entry.stored
 }
 
@@ -142,8 +158,17 @@ fn CostlyMap.forget(edit self, item: Item) -> Stored<Value>? {
 pub fn CostlyMap.next_request(edit self) -> Request<Item>? {
   claim if result is some(request) { (old self).ties_with_stored(request.item, request.stage) }
   claim if result is some(request) { @has_just_made(request, old self) }
+  claim (result is none) == (old self).has_asked_all_it_can()
+  claim if result is none { identical(self, old self) }
 
-  @ask(try @roster.next_to_ask())
+  prove every item, _ in @roster.entries { @needs_feature(item) == @roster.is_tied(item) } by {
+    ties_are_indexed(self, item)
+  }
+
+  item = try @roster.next_to_ask()
+  prove @is_member(item) and @needs_feature(item) and not @is_asked(item)
+  prove not @has_asked_all_it_can()
+  @ask(item)
 }
 
 // Looks for another stored item that's equal to this one, which needn't be stored itself. Call it
@@ -290,7 +315,7 @@ pub fn CostlyMap.groups(self) -> List<List<Item>> fails Unsettled {
   groups
 }
 
-fn CostlyMap.group_at(self, key: prefixes.Prefix) -> List<Item> {
+fn CostlyMap.group_at(self, key: Prefix) -> List<Item> {
   proved require key.length == @stage_costs.size
   claim if @roster.classes[key].idle.size >= 2 { @is_group(result) }
 
@@ -400,6 +425,23 @@ pub spec fn CostlyMap.is_group(self, items: [Item]) -> Bool {
 pub spec fn CostlyMap.ties_with_stored(self, item: Item, stages: Size) -> Bool {
   any other, _ in @roster.entries {
     other != item and @is_member(other) and @tie(item, other, stages)
+  }
+}
+
+// Whether an item has a stage left, and ties with a stored item on all those before it.
+pub spec fn CostlyMap.needs_feature(self, item: Item) -> Bool {
+  @answers(item).size < @stage_costs.size and @ties_with_stored(item, @answers(item).size)
+}
+
+// Whether an item has a request out.
+pub spec fn CostlyMap.is_asked(self, item: Item) -> Bool {
+  @roster.entries.get(item) is some(entry) and entry.status is :asked(_)
+}
+
+// Each readable, stored item that needs a feature has been asked for it.
+pub spec fn CostlyMap.has_asked_all_it_can(self) -> Bool {
+  every item, _ in @roster.entries {
+    if @is_member(item) and @needs_feature(item) { @is_asked(item) }
   }
 }
 

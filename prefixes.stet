@@ -32,6 +32,11 @@ pub type Prefixes<Feature: Key + Copy + Owned> {
     id < @spellings.size and @spellings[id].last() == node.link.feature
   }
 
+  // The two maps are each other's inverse, so a link has one number. Nothing is kept unless it's
+  // held.
+  claim every id, node in @nodes { @ids.get(node.link) == id and node.holders > 0 }
+  claim every link, id in @ids { @nodes.get(id) is some(node) and node.link == link }
+
 pub fn Prefixes.new() -> Prefixes<Feature> { Prefixes { ids: Map(), nodes: Map(), next_id: 1 } }
 
 // Returns the prefix that is `parent` followed by `feature`. The caller holds it until `release`.
@@ -39,7 +44,8 @@ pub fn Prefixes.extend(edit self, parent: Prefix, take feature: Feature) -> Pref
   proved require @has_made(parent)
   claim @has_made(result) and result.length == parent.length + 1
   claim @features(result) == (old self).features(parent) + [old feature]
-  claim @keeps_all_of(old self)
+  claim @keeps_all_of(old self) and @follows(result, parent)
+  claim @changes_holders(result, 1, old self)
 
   link = Link { parent_id: parent.id, feature }
   length = parent.length + 1
@@ -58,7 +64,8 @@ pub fn Prefixes.extend(edit self, parent: Prefix, take feature: Feature) -> Pref
 
 // Undoes one `extend`. A prefix that nobody holds is freed, and its number is never used again.
 pub fn Prefixes.release(edit self, prefix: Prefix) {
-  claim @keeps_all_of(old self)
+  proved require @has_made(prefix)
+  claim @keeps_all_of(old self) and @changes_holders(prefix, -1, old self)
 
   edit node = @nodes[prefix.id]
   node.holders -= 1
@@ -86,9 +93,32 @@ pub spec fn Prefixes.has_made(self, prefix: Prefix) -> Bool {
   prefix.id < @spellings.size and @spellings[prefix.id].size == prefix.length
 }
 
-// Each prefix that had been made still stands for the same features.
+// How many times `extend` has returned this prefix, less the times that it has been released.
+pub spec fn Prefixes.holder_count(self, prefix: Prefix) -> Int {
+  if @has_made(prefix) and @nodes.get(prefix.id) is some(node) { node.holders } else { 0 }
+}
+
+pub spec fn Prefixes.changes_holders(
+  self,
+  prefix: Prefix,
+  change: Int,
+  earlier: Prefixes<Feature>,
+) -> Bool {
+  every each: Prefix {
+    @holder_count(each) == earlier.holder_count(each) + (if each == prefix { change } else { 0 })
+  }
+}
+
+// The prefix was made from this parent, unless it has been freed.
+pub spec fn Prefixes.follows(self, prefix: Prefix, parent: Prefix) -> Bool {
+  if @nodes.get(prefix.id) is some(node) { node.link.parent_id == parent.id } else { true }
+}
+
+// Each prefix that had been made still stands for the same features, and none is made anew.
 pub spec fn Prefixes.keeps_all_of(self, earlier: Prefixes<Feature>) -> Bool {
-  earlier.spellings.is_prefix_of(@spellings)
+  earlier.spellings.is_prefix_of(@spellings) and every id, node in @nodes {
+    id >= earlier.spellings.size or (earlier.nodes.get(id) is some(was) and was.link == node.link)
+  }
 }
 
 // Each prefix in the list stands for the start of the last one.
@@ -96,4 +126,24 @@ pub spec fn Prefixes.is_path(self, path: [Prefix]) -> Bool {
   every prefix in path {
     @has_made(prefix) and @features(prefix).is_prefix_of(@features(path[path.size - 1]))
   }
+}
+
+// The list starts with the empty prefix, and each of the others was made from the one before it.
+pub spec fn Prefixes.is_chain(self, path: [Prefix]) -> Bool {
+  path.size >= 1
+    and path[0] == empty
+    and every at in 1..path.size { @follows(path[at], path[at - 1]) }
+}
+
+// Two held prefixes that were made from one parent, and stand for the same features, are one.
+pub proof fn has_one_number<Feature: Key + Copy + Owned>(
+  prefixes: Prefixes<Feature>,
+  parent: Prefix,
+  a: Prefix,
+  b: Prefix,
+) {
+  require prefixes.holder_count(a) > 0 and prefixes.follows(a, parent)
+  require prefixes.holder_count(b) > 0 and prefixes.follows(b, parent)
+  require prefixes.features(a) == prefixes.features(b)
+  claim a == b
 }

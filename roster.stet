@@ -73,6 +73,9 @@ pub fn Roster.add(edit self, item: Item, take entry: Entry<Value>) {
   proved require entry.fits(@stage_count)
   claim identical(@entries.get(item), some(old entry))
   claim @differs_only_at(item, old self)
+  claim every prefix: Prefix {
+    @holder_count(prefix) == (old self).holder_count(prefix) + Int((old entry).holds(prefix))
+  }
 
   if entry.is_member() {
     edit own = @classes.get_or_insert(entry.known(), Class {})
@@ -103,6 +106,10 @@ pub fn Roster.add(edit self, item: Item, take entry: Entry<Value>) {
 pub fn Roster.remove(edit self, item: Item) -> Entry<Value>? {
   claim identical(result, (old @entries).get(item)) and not @entries.has(item)
   claim @differs_only_at(item, old self)
+  claim every prefix: Prefix {
+    @holder_count(prefix)
+      == (old self).holder_count(prefix) - Int(result is some(entry) and entry.holds(prefix))
+  }
 
   entry = try @entries.swap_remove(item)
   if entry.is_member() {
@@ -142,7 +149,7 @@ pub fn Class.has_stragglers(self) -> Bool { @asked_count > 0 or not @idle.is_emp
 // Returns a member that ties with another, and hasn't been asked for its next feature.
 pub fn Roster.next_to_ask(self) -> Item? {
   claim if result is some(item) {
-    @can_ask(item) and @has_other_member(item, @entries[item].known())
+    @can_ask(item) and @entries[item].is_member() and @is_tied(item)
   }
 
   claim if result is none {
@@ -318,9 +325,11 @@ pub spec fn Entry.fits(self, stage_count: Int) -> Bool {
     and every length, prefix in @path { prefix.length == length }
 }
 
-pub spec fn Entry.is_in_class(self, prefix: Prefix) -> Bool {
-  @is_member() and prefix.length < @path.size and @path[prefix.length] == prefix
+pub spec fn Entry.holds(self, prefix: Prefix) -> Bool {
+  prefix.length < @path.size and @path[prefix.length] == prefix
 }
+
+pub spec fn Entry.is_in_class(self, prefix: Prefix) -> Bool { @is_member() and @holds(prefix) }
 
 pub spec fn Entry.ends_at(self, prefix: Prefix) -> Bool {
   @is_in_class(prefix) and @path.size == prefix.length + 1
@@ -368,6 +377,10 @@ pub spec fn Roster.has_straggler_before(self, entry: Entry<Value>) -> Bool {
   any _, other in @entries {
     1 <= other.path.size < entry.path.size and other.ends_at(entry.path[other.path.size - 1])
   }
+}
+
+pub spec fn Roster.holder_count(self, prefix: Prefix) -> Int {
+  @entries.entry_list().count(pair => pair.value.holds(prefix))
 }
 
 spec fn member_count<Item: Key, Value: Owned>(
