@@ -177,10 +177,8 @@ pub fn CostlyMap.next_request(edit self) -> Request<Item>? {
 // The item's answers are remembered even if it isn't stored, so inserting it later asks for none of
 // them again. Until then, other items aren't compared with it.
 pub fn CostlyMap.lookup(edit self, item: Item) -> Progress<Item> {
-  claim if result is :done(:equal_to(other)) {
-    other != item and @is_member(other) and @agree(item, other)
-  }
-
+  claim if result is :done(verdict) { @is_right(verdict, item) }
+  claim if result is :waiting { @must_wait_for(item) }
   claim if result is :needs(request) { @has_just_made(request, old self) }
   claim if result is :needs(request) {
     if request.item == item {
@@ -193,8 +191,12 @@ pub fn CostlyMap.lookup(edit self, item: Item) -> Progress<Item> {
   if not @roster.entries.has(item) { @roster.add(item, Entry {}) }
 
   if @is_set_aside(item) { return :done(:unreadable) }
+  proof agreement_is_indexed(self, item)
   if @roster.find_equal(item) is some(other) { return :done(:equal_to(other)) }
   if @roster.next_to_ask_for(item) is some(next) { return :needs(@ask(next)) }
+
+  proof settling_is_indexed(self, item)
+  proof waiting_is_indexed(self, item)
   if @roster.is_settled_for(@roster.entries[item]) { :done(:distinct) } else { :waiting }
 }
 
@@ -302,6 +304,9 @@ pub fn CostlyMap.groups(self) -> List<List<Item>> fails Unsettled {
     every group in result { @is_group(group) }
   }
 
+  claim fails == not @is_settled()
+
+  proof whole_settling_is_indexed(self)
   if not @roster.is_settled() { fail Unsettled {} }
 
   var groups = List<List<Item>>()
@@ -334,13 +339,16 @@ fn CostlyMap.group_at(self, key: Prefix) -> List<Item> {
 // they were inserted. It fails if there may be more, so first finish the insertions, and then a
 // lookup of the item if it isn't stored.
 pub fn CostlyMap.equals_of(self, item: Item) -> List<Item> fails Unsettled {
+  claim fails == not (@is_set_aside(item) or @is_settled_for(item))
   claim if succeeds {
-    every other in result { other != item and @is_member(other) and @agree(item, other) }
+    every other: Item { result.has(other) == @is_match(item, other) }
   }
 
   if @is_set_aside(item) { return [] }
   unknown = Entry<Value> {}
   entry = @roster.entries.get(item) else unknown
+  proof settling_is_indexed(self, item)
+  proof agreement_is_indexed(self, item)
   if not @roster.is_settled_for(entry) { fail Unsettled {} }
   @by_arrival(@roster.equal_members(entry).filter(other => other != item))
 }
@@ -414,6 +422,56 @@ pub spec fn CostlyMap.tie(self, a: Item, b: Item, stages: Size) -> Bool {
 // Whether two items have answers for every stage, and those are all the same.
 pub spec fn CostlyMap.agree(self, a: Item, b: Item) -> Bool {
   @answers(a).size == @stage_costs.size and @answers(a) == @answers(b)
+}
+
+// Whether two items have different answers for some stage.
+pub spec fn CostlyMap.differ(self, a: Item, b: Item) -> Bool {
+  any stage in 0..min(@answers(a).size, @answers(b).size) {
+    @answers(a)[stage] != @answers(b)[stage]
+  }
+}
+
+// Whether `other` is another readable, stored item that's known to equal this one.
+pub spec fn CostlyMap.is_match(self, item: Item, other: Item) -> Bool {
+  other != item and @is_member(other) and @agree(item, other)
+}
+
+// Whether each other readable, stored item is known to equal this one, or known not to.
+pub spec fn CostlyMap.is_settled_for(self, item: Item) -> Bool {
+  every other, _ in @roster.entries {
+    if other != item and @is_member(other) { @agree(item, other) or @differ(item, other) }
+  }
+}
+
+pub spec fn CostlyMap.is_settled(self) -> Bool {
+  every item, _ in @roster.entries {
+    if @is_member(item) { @is_settled_for(item) }
+  }
+}
+
+pub spec fn CostlyMap.is_right(self, verdict: Verdict<Item>, item: Item) -> Bool {
+  match verdict {
+    :equal_to(other) => not @is_set_aside(item) and @is_match(item, other)
+    :distinct => not @is_set_aside(item) and every other, _ in @roster.entries {
+      if other != item and @is_member(other) { @differ(item, other) }
+    }
+    :unreadable => @is_set_aside(item)
+  }
+}
+
+// Whether it takes a's next feature to tell a from b.
+pub spec fn CostlyMap.needs_feature_for(self, a: Item, b: Item) -> Bool {
+  @answers(a).size < @stage_costs.size and @tie(a, b, @answers(a).size)
+}
+
+// Whether it takes the answer to a request that's out to tell an item from a readable, stored one.
+pub spec fn CostlyMap.must_wait_for(self, item: Item) -> Bool {
+  any other, _ in @roster.entries {
+    other != item
+      and @is_member(other)
+      and ((@is_asked(item) and @needs_feature_for(item, other))
+        or (@is_asked(other) and @needs_feature_for(other, item)))
+  }
 }
 
 pub spec fn CostlyMap.is_group(self, items: [Item]) -> Bool {

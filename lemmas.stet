@@ -8,10 +8,8 @@ proof fn ties_share_a_prefix<Item: Key + Copy + Owned, Feature: Key + Copy + Own
   b: Item,
   stages: Size,
 ) {
-  require map.roster.entries.has(a) and map.roster.entries.has(b)
-
-  spec first = map.roster.entries[a].path
-  spec second = map.roster.entries[b].path
+  spec first = map.entry_of(a).path
+  spec second = map.entry_of(b).path
   claim map.tie(a, b, stages)
     == (stages < first.size and stages < second.size and first[stages] == second[stages])
 
@@ -23,8 +21,7 @@ proof fn ties_share_a_prefix<Item: Key + Copy + Owned, Feature: Key + Copy + Own
     if stages > 0 and map.tie(a, b, stages) {
       prove map.tie(a, b, stages - 1)
       ties_share_a_prefix(map, a, b, stages - 1)
-      prove map.roster.entries[a].holds(first[stages])
-        and map.roster.entries[b].holds(second[stages])
+      prove map.entry_of(a).holds(first[stages]) and map.entry_of(b).holds(second[stages])
       prove map.roster.holder_count(first[stages]) > 0
         and map.roster.holder_count(second[stages]) > 0
       prefixes.has_one_number(map.prefixes, first[stages - 1], first[stages], second[stages])
@@ -46,4 +43,142 @@ proof fn ties_are_indexed<Item: Key + Copy + Owned, Feature: Key + Copy + Owned,
   } by {
     ties_share_a_prefix(map, item, other, known.length)
   }
+}
+
+// Two items are known to be equal, or known not to be, unless one needs a feature for the other.
+proof fn undecided_items_tie<Item: Key + Copy + Owned, Feature: Key + Copy + Owned, Value: Owned>(
+  map: CostlyMap<Item, Feature, Value>,
+  a: Item,
+  b: Item,
+) {
+  claim (map.agree(a, b) or map.differ(a, b))
+    == not (map.needs_feature_for(a, b) or map.needs_feature_for(b, a))
+
+  prove map.answers(a).size <= map.stage_costs.size and map.answers(b).size <= map.stage_costs.size
+
+  spec shared = min(map.answers(a).size, map.answers(b).size)
+  prove map.differ(a, b) == not map.tie(a, b, shared)
+}
+
+// What it means for an item to need a feature, or for another to need one, in terms of prefixes.
+proof fn needs_are_indexed<Item: Key + Copy + Owned, Feature: Key + Copy + Owned, Value: Owned>(
+  map: CostlyMap<Item, Feature, Value>,
+  a: Item,
+  b: Item,
+) {
+  spec first = map.entry_of(a)
+  spec second = map.entry_of(b)
+  claim map.needs_feature_for(a, b)
+    == (first.path.size <= map.stage_costs.size and second.holds(first.known()))
+  claim map.agree(a, b) == (first.path.size > map.stage_costs.size and second.holds(first.known()))
+
+  prove map.answers(a).size == first.known().length
+  prove map.answers(b).size == second.known().length
+  ties_share_a_prefix(map, a, b, first.known().length)
+}
+
+proof fn agreement_is_indexed<Item: Key + Copy + Owned, Feature: Key + Copy + Owned, Value: Owned>(
+  map: CostlyMap<Item, Feature, Value>,
+  item: Item,
+) {
+  spec entry = map.entry_of(item)
+  claim every other, theirs in map.roster.entries {
+    map.agree(item, other)
+      == (entry.path.size > map.stage_costs.size and theirs.holds(entry.known()))
+  } by {
+    needs_are_indexed(map, item, other)
+  }
+}
+
+proof fn settling_is_indexed<Item: Key + Copy + Owned, Feature: Key + Copy + Owned, Value: Owned>(
+  map: CostlyMap<Item, Feature, Value>,
+  item: Item,
+) {
+  spec entry = map.entry_of(item)
+  claim map.is_settled_for(item)
+    == (not map.roster.has_tie(entry) and not map.roster.has_straggler_before(entry))
+
+  roster.counts_other_members(map.roster, item, entry.known())
+  prove map.roster.has_tie(entry)
+    == (entry.path.size <= map.stage_costs.size
+      and map.roster.has_other_member(item, entry.known()))
+  prove every other, theirs in map.roster.entries {
+    (map.agree(item, other) or map.differ(item, other))
+      == not ((entry.path.size <= map.stage_costs.size and theirs.holds(entry.known()))
+        or (theirs.path.size < entry.path.size and entry.holds(theirs.known())))
+  } by {
+    undecided_items_tie(map, item, other)
+    needs_are_indexed(map, item, other)
+    needs_are_indexed(map, other, item)
+  }
+}
+
+proof fn whole_settling_is_indexed<Item: Key + Copy + Owned, Feature: Key + Copy + Owned, Value: Owned>(
+  map: CostlyMap<Item, Feature, Value>,
+) {
+  claim map.is_settled() == every item, entry in map.roster.entries {
+    not (entry.is_member() and map.roster.is_tied(item))
+  }
+
+  settled_means_no_needs(map)
+  prove every item, _ in map.roster.entries {
+    map.needs_feature(item) == map.roster.is_tied(item)
+  } by {
+    ties_are_indexed(map, item)
+  }
+}
+
+proof fn settled_means_no_needs<Item: Key + Copy + Owned, Feature: Key + Copy + Owned, Value: Owned>(
+  map: CostlyMap<Item, Feature, Value>,
+) {
+  claim map.is_settled()
+    == every item, _ in map.roster.entries { not (map.is_member(item) and map.needs_feature(item)) }
+
+  prove every a, _ in map.roster.entries {
+    every b, _ in map.roster.entries {
+      (map.agree(a, b) or map.differ(a, b))
+        == not (map.needs_feature_for(a, b) or map.needs_feature_for(b, a))
+    }
+  } by {
+    undecided_items_tie(map, a, b)
+  }
+}
+
+// If an item isn't settled, and there's nobody left to ask, then a request for it is out.
+proof fn waiting_is_indexed<Item: Key + Copy + Owned, Feature: Key + Copy + Owned, Value: Owned>(
+  map: CostlyMap<Item, Feature, Value>,
+  item: Item,
+) {
+  require map.roster.entries.has(item) and not map.is_set_aside(item)
+
+  spec entry = map.roster.entries[item]
+
+  require not (entry.status is :idle and map.roster.is_tied(item))
+  require every prefix in entry.path {
+    prefix.length == map.roster.stage_count or not map.roster.has_other_idle(item, prefix)
+  }
+
+  claim map.is_settled_for(item) or map.must_wait_for(item)
+
+  prove every other, theirs in map.roster.entries {
+    if other != item and map.is_member(other) {
+      map.agree(item, other)
+        or map.differ(item, other)
+        or (map.is_asked(item) and map.needs_feature_for(item, other))
+        or (map.is_asked(other) and map.needs_feature_for(other, item))
+    }
+  } by {
+    undecided_items_tie(map, item, other)
+    needs_are_indexed(map, item, other)
+    needs_are_indexed(map, other, item)
+    prove if map.needs_feature_for(item, other) { map.roster.is_tied(item) }
+    prove if map.needs_feature_for(other, item) {
+      not map.roster.has_other_idle(item, theirs.known())
+    }
+  }
+}
+
+// An item that the map has never seen is like one that has no answers.
+spec fn CostlyMap.entry_of(self, item: Item) -> Entry<Value> {
+  @roster.entries.get(item) else Entry<Value> {}
 }

@@ -448,7 +448,7 @@ spec fn sizes_moved<Item: Key + Copy + Owned, Value: Owned>(
 }
 
 // A class's size tells whether it has a member besides `item`.
-proof fn counts_other_members<Item: Key + Copy + Owned, Value: Owned>(
+pub proof fn counts_other_members<Item: Key + Copy + Owned, Value: Owned>(
   roster: Roster<Item, Value>,
   item: Item,
   prefix: Prefix,
