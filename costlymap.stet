@@ -304,6 +304,12 @@ pub fn CostlyMap.groups(self) -> List<List<Item>> fails Unsettled {
     every group in result { @is_group(group) }
   }
 
+  claim if succeeds {
+    every item, _ in @roster.entries {
+      result.count(group => group.has(item)) == Int(@is_member(item) and @has_match(item))
+    }
+  }
+
   claim fails == not @is_settled()
 
   proof whole_settling_is_indexed(self)
@@ -311,9 +317,21 @@ pub fn CostlyMap.groups(self) -> List<List<Item>> fails Unsettled {
 
   var groups = List<List<Item>>()
   for prefix, class in @roster.classes {
+    invariant every group in groups { @is_group(group) }
+    invariant every item, entry in @roster.entries {
+      groups.count(group => group.has(item))
+        == Int(@is_in_group(item) and not _rest.has(entry.known()))
+    }
+
     if prefix.length == @roster.stage_count and class.idle.size >= 2 {
       groups.push(@group_at(prefix))
     }
+  }
+
+  prove every item, _ in @roster.entries {
+    @is_in_group(item) == (@is_member(item) and @has_match(item))
+  } by {
+    groups_are_indexed(self, item)
   }
 
   groups.sort_by_int(group => @arrival(group[0]))
@@ -323,6 +341,9 @@ pub fn CostlyMap.groups(self) -> List<List<Item>> fails Unsettled {
 fn CostlyMap.group_at(self, key: Prefix) -> List<Item> {
   proved require key.length == @stage_costs.size
   claim if @roster.classes[key].idle.size >= 2 { @is_group(result) }
+  claim every item, entry in @roster.entries {
+    result.has(item) == (entry.is_member() and entry.known() == key)
+  }
 
   items = @roster.classes[key].idle.keys()
   prove every item in items {
@@ -332,6 +353,19 @@ fn CostlyMap.group_at(self, key: Prefix) -> List<Item> {
   }
 
   prove every item in items { items.count_of(item) == 1 }
+  prove every item, entry in @roster.entries { items.has(item) == entry.is_idle_at(key) }
+  prove every item, entry in @roster.entries {
+    items.has(item) == (entry.is_member() and entry.known() == key)
+  }
+
+  prove every item in items {
+    every other, _ in @roster.entries {
+      if @is_match(item, other) { items.has(other) }
+    }
+  } by {
+    needs_are_indexed(self, item, other)
+  }
+
   @by_arrival(items)
 }
 
@@ -436,6 +470,10 @@ pub spec fn CostlyMap.is_match(self, item: Item, other: Item) -> Bool {
   other != item and @is_member(other) and @agree(item, other)
 }
 
+pub spec fn CostlyMap.has_match(self, item: Item) -> Bool {
+  any other, _ in @roster.entries { @is_match(item, other) }
+}
+
 // Whether each other readable, stored item is known to equal this one, or known not to.
 pub spec fn CostlyMap.is_settled_for(self, item: Item) -> Bool {
   every other, _ in @roster.entries {
@@ -474,10 +512,15 @@ pub spec fn CostlyMap.must_wait_for(self, item: Item) -> Bool {
   }
 }
 
+// The items are all equal, and no other readable, stored item is known to equal them.
 pub spec fn CostlyMap.is_group(self, items: [Item]) -> Bool {
-  items.size >= 2 and every item in items {
-    @is_member(item) and @agree(item, items[0]) and items.count_of(item) == 1
-  }
+  items.size >= 2
+    and (every item in items {
+      @is_member(item) and @agree(item, items[0]) and items.count_of(item) == 1
+    })
+    and every other, _ in @roster.entries {
+      if @is_match(items[0], other) { items.has(other) }
+    }
 }
 
 pub spec fn CostlyMap.ties_with_stored(self, item: Item, stages: Size) -> Bool {

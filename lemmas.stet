@@ -178,6 +178,31 @@ proof fn waiting_is_indexed<Item: Key + Copy + Owned, Feature: Key + Copy + Owne
   }
 }
 
+proof fn groups_are_indexed<Item: Key + Copy + Owned, Feature: Key + Copy + Owned, Value: Owned>(
+  map: CostlyMap<Item, Feature, Value>,
+  item: Item,
+) {
+  require map.roster.entries.has(item)
+  claim map.is_in_group(item) == (map.is_member(item) and map.has_match(item))
+
+  spec key = map.roster.entries[item].known()
+  agreement_is_indexed(map, item)
+  if map.is_member(item) and key.length == map.stage_costs.size {
+    prove map.roster.entries[item].is_idle_at(key)
+    roster.counts_other_idle(map.roster, item, key)
+    prove map.has_match(item) == map.roster.has_other_idle(item, key)
+  }
+}
+
+// Whether `groups` finds the item in the index.
+spec fn CostlyMap.is_in_group(self, item: Item) -> Bool {
+  key = @entry_of(item).known()
+  @is_member(item)
+    and key.length == @stage_costs.size
+    and @roster.classes.get(key) is some(class)
+    and class.idle.size >= 2
+}
+
 // An item that the map has never seen is like one that has no answers.
 spec fn CostlyMap.entry_of(self, item: Item) -> Entry<Value> {
   @roster.entries.get(item) else Entry<Value> {}

@@ -480,3 +480,27 @@ proof fn finds_stragglers<Item: Key + Copy + Owned, Value: Owned>(
     prove is_listed(roster.classes, prefix, class.idle.key_at(0))
   }
 }
+
+// The size of an idle member's list tells whether there's another.
+pub proof fn counts_other_idle<Item: Key + Copy + Owned, Value: Owned>(
+  roster: Roster<Item, Value>,
+  item: Item,
+  prefix: Prefix,
+) {
+  require roster.entries.get(item) is some(entry) and entry.is_idle_at(prefix)
+  claim roster.classes.has(prefix)
+  claim (roster.classes[prefix].idle.size >= 2) == roster.has_other_idle(item, prefix)
+
+  prove is_listed(roster.classes, prefix, item)
+
+  spec idle = roster.classes[prefix].idle
+  prove every other, entry in roster.entries {
+    entry.is_idle_at(prefix) == is_listed(roster.classes, prefix, other)
+  }
+
+  if idle.size >= 2 {
+    prove idle.key_at(0) != idle.key_at(1)
+    prove is_listed(roster.classes, prefix, idle.key_at(0))
+      and is_listed(roster.classes, prefix, idle.key_at(1))
+  }
+}
