@@ -389,14 +389,45 @@ pub fn CostlyMap.equals_of(self, item: Item) -> List<Item> fails Unsettled {
 
 // Adds up the costs of the items that are stored or have been looked up, each since its last
 // change.
-pub fn CostlyMap.costs(self) -> Costs { @costs_by((_, stage) => @stage_costs[stage]) }
+pub fn CostlyMap.costs(self) -> Costs {
+  claim @adds_up_by_stage(result, @known_items())
+
+  // Nothing is counted twice, or left out.
+  claim result.spent + result.avoided + result.unresolved
+    == @known_items().size * @stage_costs.sum()
+
+  proof counts_each_stage_once(self, @known_items())
+  @costs_by((_, stage) => @stage_costs[stage])
+}
 
 // Like `costs`, for features whose cost depends on the item, as that of a file's contents does.
 pub fn CostlyMap.costs_by(self, cost_of: fn(Item, Size) -> Cost) -> Costs {
+  claim @adds_up(result, @known_items(), cost_of)
+  claim if @charges_by_stage(cost_of) { @adds_up_by_stage(result, @known_items()) } by {
+    adds_up_alike(self, result, cost_of)
+  }
+
   var costs = Costs {}
-  for item, entry in @roster.entries {
+  for at in 0..@roster.entries.size {
+    invariant @adds_up(costs, @known_items()[..at], cost_of)
+
+    item = @roster.entries.key_at(at)
+    entry = @roster.entries.value_at(at)
     is_resolved = entry.status is not :unreadable and @roster.is_settled_for(entry)
+    prove is_resolved == @is_resolved(item) by { settling_is_indexed(self, item) }
+    prove entry.request_count() == @request_count(item)
+
+    spec before = costs
+    spec asked = @request_count(item)
     for stage in 0..@roster.stage_count {
+      invariant costs.spent == before.spent + cost_between(item, 0, min(stage, asked), cost_of)
+      invariant costs.avoided
+        == before.avoided
+          + (if is_resolved { cost_between(item, asked, stage, cost_of) } else { 0 })
+      invariant costs.unresolved
+        == before.unresolved
+          + (if is_resolved { 0 } else { cost_between(item, asked, stage, cost_of) })
+
       cost = cost_of(item, stage)
       if stage < entry.request_count() {
         costs.spent += cost
@@ -550,6 +581,63 @@ pub spec fn CostlyMap.has_asked_all_it_can(self) -> Bool {
 pub spec fn CostlyMap.request_count(self, item: Item) -> Int {
   @answers(item).size
     + (if @roster.entries.get(item) is some(entry) and entry.status is not :idle { 1 } else { 0 })
+}
+
+// The items that are stored or have been looked up.
+pub spec fn CostlyMap.known_items(self) -> [Item] { @roster.entries.keys() }
+
+// Whether an item needs no more features, and not because it's unreadable.
+pub spec fn CostlyMap.is_resolved(self, item: Item) -> Bool {
+  not @is_set_aside(item) and @is_settled_for(item)
+}
+
+// These are the right totals for these items.
+pub spec fn CostlyMap.adds_up(
+  self,
+  costs: Costs,
+  items: [Item],
+  cost_of: fn(Item, Size) -> Cost,
+) -> Bool {
+  costs.spent == items.sum(item => cost_between(item, 0, @request_count(item), cost_of))
+    and costs.avoided
+      == items.sum(item => if @is_resolved(item) { @cost_left(item, cost_of) } else { 0 })
+    and costs.unresolved
+      == items.sum(item => if @is_resolved(item) { 0 } else { @cost_left(item, cost_of) })
+}
+
+// The same, where each item's feature costs what its stage does.
+pub spec fn CostlyMap.adds_up_by_stage(self, costs: Costs, items: [Item]) -> Bool {
+  costs.spent == items.sum(item => @stage_costs[..@request_count(item)].sum())
+    and costs.avoided == items.sum(item => if @is_resolved(item) {
+      @stage_costs[@request_count(item)..].sum()
+    } else {
+      0
+    })
+    and costs.unresolved == items.sum(item => if @is_resolved(item) {
+      0
+    } else {
+      @stage_costs[@request_count(item)..].sum()
+    })
+}
+
+pub spec fn CostlyMap.charges_by_stage(self, cost_of: fn(Item, Size) -> Cost) -> Bool {
+  every item in @known_items() {
+    every stage, cost in @stage_costs { cost_between(item, stage, stage + 1, cost_of) == cost }
+  }
+}
+
+// The cost of an item's stages that haven't been requested.
+pub spec fn CostlyMap.cost_left(self, item: Item, cost_of: fn(Item, Size) -> Cost) -> Int {
+  cost_between(item, @request_count(item), @stage_costs.size, cost_of)
+}
+
+pub spec fn cost_between<Item: Key + Copy + Owned>(
+  item: Item,
+  first: Int,
+  end: Int,
+  cost_of: fn(Item, Size) -> Cost,
+) -> Int {
+  range_list(first, end).sum(stage => cost_of(item, stage))
 }
 
 // The request is for the first of its item's stages that hadn't been requested, and now that has.
