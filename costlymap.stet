@@ -73,6 +73,15 @@ pub type CostlyMap<Item: Key + Copy + Owned, Feature: Key + Copy + Owned, Value:
   // A request that has been answered or withdrawn is never pending again.
   claim every pub method { @revives_no_request_of(old self) }
 
+  // An item is set aside only on the caller's word, and stays so until it's changed or removed.
+  claim every pub method except [set_aside, settle, lookup_with, insert_with] {
+    @sets_aside_no_more_than(old self)
+  }
+  claim every pub method except [mark_changed, remove] { (old self).sets_aside_no_more_than(self) }
+
+  // No value is lost on the way, even that of an unreadable item.
+  claim every pub method except [insert, insert_with, remove] { @keeps_values_of(old self) }
+
   claim every pub method { @id == old @id and @stage_costs == old @stage_costs }
 
 // Returns an empty map whose keys have one stage for each of these costs. Put the cheapest first.
@@ -83,7 +92,7 @@ pub fn CostlyMap.new(stage_costs: [Cost], id: Int = 0) -> CostlyMap<Item, Featur
   // With no stages, all items would be called equal without a look at any.
   require not stage_costs.is_empty()
   claim result.stage_costs == stage_costs and result.id == id
-  claim every item: Item { result.has_forgotten(item) }
+  claim every item: Item { result.has_forgotten(item) and not result.knows(item) }
 
   CostlyMap { id, stage_costs, prefixes: Prefixes.new(), roster: Roster.new(stage_costs.size) }
 }
@@ -93,7 +102,7 @@ pub fn CostlyMap.new(stage_costs: [Cost], id: Int = 0) -> CostlyMap<Item, Featur
 // says what it needs.
 pub fn CostlyMap.insert(edit self, item: Item, take value: Value) -> ignorable Value? {
   claim identical(@get(item), some(old value)) and @differs_only_at(item, old self)
-  claim @answers(item) == (old self).answers(item)
+  claim @has_requested(none, old self)
 
   var entry = @roster.remove(item) else Entry<Value> {}
   var previous: Value? = none
@@ -121,7 +130,7 @@ pub fn CostlyMap.items(self) -> List<Item> { @stored_where(_ => true) }
 // and is compared afresh, even if it had been set aside.
 pub fn CostlyMap.mark_changed(edit self, item: Item) {
   claim @has_forgotten(item) and @differs_only_at(item, old self)
-  claim identical(@get(item), (old self).get(item))
+  claim @knows(item) == (@get(item) is not none)
 
   stored = @forget(item) else return
   @roster.add(item, Entry { stored })
@@ -130,7 +139,7 @@ pub fn CostlyMap.mark_changed(edit self, item: Item) {
 // Forgets all about an item, even one that was only looked up, and returns its value.
 pub fn CostlyMap.remove(edit self, item: Item) -> ignorable Value? {
   claim @has_forgotten(item) and @differs_only_at(item, old self)
-  claim @get(item) is none and identical(result, (old self).get(item))
+  claim not @knows(item) and @get(item) is none and identical(result, (old self).get(item))
 
   stored = try @forget(item)
   @size -= 1
@@ -157,7 +166,11 @@ fn CostlyMap.forget(edit self, item: Item) -> Stored<Value>? {
 // answer one before taking the next. After none, an answer may still lead to more requests.
 pub fn CostlyMap.next_request(edit self) -> Request<Item>? {
   claim if result is some(request) { (old self).ties_with_stored(request.item, request.stage) }
-  claim if result is some(request) { @has_just_made(request, old self) }
+  claim if result is some(request) {
+    @has_just_made(request, old self) and @differs_only_at(request.item, old self)
+  }
+
+  claim @has_requested(result, old self)
   claim (result is none) == (old self).has_asked_all_it_can()
   claim if result is none { identical(self, old self) }
 
@@ -179,6 +192,8 @@ pub fn CostlyMap.next_request(edit self) -> Request<Item>? {
 pub fn CostlyMap.lookup(edit self, item: Item) -> Progress<Item> {
   claim if result is :done(verdict) { @is_right(verdict, item) }
   claim if result is :waiting { @must_wait_for(item) }
+  claim @has_requested(if result is :needs(request) { some(request) } else { none }, old self)
+  claim every other: Item { @knows(other) == (other == item or (old self).knows(other)) }
   claim if result is :needs(request) { @has_just_made(request, old self) }
   claim if result is :needs(request) {
     if request.item == item {
@@ -204,7 +219,7 @@ fn CostlyMap.ask(edit self, take item: Item) -> Request<Item> {
   proved require @roster.can_ask(item)
   claim result.item == old item and result.stage == (old self).answers(result.item).size
   claim @has_just_made(result, old self) and @differs_only_at(result.item, old self)
-  claim @answers(result.item) == (old self).answers(result.item)
+  claim @has_requested(result, old self) and @keeps_values_of(old self)
   claim if (old @roster).has_other_member(result.item, (old @roster).entries[result.item].known()) {
     @ties_with_stored(result.item, result.stage)
   }
@@ -246,6 +261,7 @@ pub fn CostlyMap.answer(
   take feature: Feature,
 ) -> ignorable Bool {
   claim result == (old self).is_pending(request) and not @is_pending(request)
+  claim @request_count(request.item) == (old self).request_count(request.item)
   claim if result {
     @answers(request.item) == (old self).answers(request.item) + [old feature]
       and @answers(request.item).size == request.stage + 1
@@ -267,6 +283,7 @@ pub fn CostlyMap.answer(
 // longer pending.
 pub fn CostlyMap.set_aside(edit self, request: Request<Item>) -> ignorable Bool {
   claim result == (old self).is_pending(request) and not @is_pending(request)
+  claim @request_count(request.item) == (old self).request_count(request.item)
   claim if result {
     @is_set_aside(request.item) and @differs_only_at(request.item, old self)
   } else {
@@ -583,7 +600,9 @@ pub spec fn CostlyMap.request_count(self, item: Item) -> Int {
     + (if @roster.entries.get(item) is some(entry) and entry.status is not :idle { 1 } else { 0 })
 }
 
-// The items that are stored or have been looked up.
+// Whether an item is stored or has been looked up.
+pub spec fn CostlyMap.knows(self, item: Item) -> Bool { @roster.entries.has(item) }
+
 pub spec fn CostlyMap.known_items(self) -> [Item] { @roster.entries.keys() }
 
 // Whether an item needs no more features, and not because it's unreadable.
@@ -650,6 +669,32 @@ pub spec fn CostlyMap.has_just_made(
     and earlier.next_ticket <= request.ticket < @next_ticket
     and earlier.request_count(request.item) == request.stage
     and @request_count(request.item) == request.stage + 1
+}
+
+// This is the only request that has been made, if any, and nothing has been answered.
+pub spec fn CostlyMap.has_requested(
+  self,
+  request: Request<Item>?,
+  earlier: CostlyMap<Item, Feature, Value>,
+) -> Bool {
+  every item: Item {
+    @answers(item) == earlier.answers(item)
+      and @request_count(item)
+        == earlier.request_count(item) + Int(request is some(made) and made.item == item)
+  }
+}
+
+pub spec fn CostlyMap.sets_aside_no_more_than(
+  self,
+  other: CostlyMap<Item, Feature, Value>,
+) -> Bool {
+  every item: Item {
+    if @is_set_aside(item) { other.is_set_aside(item) }
+  }
+}
+
+pub spec fn CostlyMap.keeps_values_of(self, earlier: CostlyMap<Item, Feature, Value>) -> Bool {
+  every item: Item { identical(@get(item), earlier.get(item)) }
 }
 
 pub spec fn CostlyMap.remembers_all_of(self, earlier: CostlyMap<Item, Feature, Value>) -> Bool {
