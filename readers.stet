@@ -10,7 +10,19 @@ pub fn CostlyMap.settle<Item, Feature, Value, E>(
   edit self,
   read_feature: fn(Item, Size) -> Feature? fails E,
 ) fails E {
-  while @next_request() is some(request) { @answer_with(request, read_feature) }
+  claim @has_only_read(read_feature, old self) and @has_same_requests_out(old self)
+  claim if succeeds { @has_asked_all_it_can() } else { not @sets_aside_no_more_than(old self) }
+  claim if succeeds and not (old self).has_request_out() { @is_settled() }
+
+  loop {
+    invariant @has_only_read(read_feature, old self) and @has_same_requests_out(old self)
+    invariant @remembers_all_of(old self) and (old self).sets_aside_no_more_than(self)
+
+    request = @next_request() else break
+    @answer_with(request, read_feature)
+  }
+
+  proof settled_means_no_needs(self)
 }
 
 // Finishes a lookup. It fails with Unsettled if that takes an answer to a request that's out.
@@ -19,7 +31,17 @@ pub fn CostlyMap.lookup_with<Item, Feature, Value, E>(
   item: Item,
   read_feature: fn(Item, Size) -> Feature? fails E,
 ) -> Verdict<Item> fails E | Unsettled {
+  claim @has_only_read(read_feature, old self) and @has_same_requests_out(old self)
+  claim if succeeds {
+    @is_right(result, item)
+  } else {
+    @must_wait_for(item) or not @sets_aside_no_more_than(old self)
+  }
+
   loop {
+    invariant @has_only_read(read_feature, old self) and @has_same_requests_out(old self)
+    invariant @remembers_all_of(old self) and (old self).sets_aside_no_more_than(self)
+
     match @lookup(item) {
       :needs(request) => @answer_with(request, read_feature)
       :waiting => fail Unsettled {}
@@ -35,6 +57,18 @@ pub fn CostlyMap.insert_with<Item, Feature, Value, E>(
   take value: Value,
   read_feature: fn(Item, Size) -> Feature? fails E,
 ) -> Verdict<Item> fails E | Unsettled {
+  claim identical(@get(item), some(old value))
+  claim every other: Item {
+    other == item or identical(@get(other), (old self).get(other))
+  }
+
+  claim @has_only_read(read_feature, old self) and @has_same_requests_out(old self)
+  claim if succeeds {
+    @is_right(result, item)
+  } else {
+    @must_wait_for(item) or not @sets_aside_no_more_than(old self)
+  }
+
   _ = @insert(item, value)
   @lookup_with(item, read_feature)
 }
@@ -44,6 +78,12 @@ fn CostlyMap.answer_with<Item, Feature, Value, E>(
   request: Request<Item>,
   read_feature: fn(Item, Size) -> Feature? fails E,
 ) fails E {
+  proved require @is_pending(request)
+  claim @has_only_read(read_feature, old self) and @differs_only_at(request.item, old self)
+  claim not @is_asked(request.item) and @request_count(request.item) == request.stage + 1
+  claim @remembers_all_of(old self) and @keeps_values_of(old self)
+  claim if fails { @is_set_aside(request.item) }
+
   found = read_feature(request.item, request.stage) catch failure {
     @set_aside(request)
     fail failure
@@ -53,4 +93,38 @@ fn CostlyMap.answer_with<Item, Feature, Value, E>(
     some(feature) => @answer(request, feature)
     none => @set_aside(request)
   }
+}
+
+// The claims above are written in terms of these definitions.
+
+// Each new answer is what the closure gives for that item and stage, and an item has only been set
+// aside at a stage for which it gives nothing.
+pub spec fn CostlyMap.has_only_read<Item, Feature, Value, E>(
+  self,
+  read_feature: fn(Item, Size) -> Feature? fails E,
+  earlier: CostlyMap<Item, Feature, Value>,
+) -> Bool {
+  (every item: Item {
+    every stage: Size {
+      if earlier.answers(item).size <= stage < @answers(item).size {
+        read_feature(item, stage) returns some(feature) and feature == @answers(item)[stage]
+      }
+    }
+  })
+    and every item: Item {
+      if @is_set_aside(item) and not earlier.is_set_aside(item) {
+        not (read_feature(item, @answers(item).size) returns some(_))
+      }
+    }
+}
+
+pub spec fn CostlyMap.has_request_out(self) -> Bool {
+  any item, _ in @roster.entries { @is_asked(item) }
+}
+
+pub spec fn CostlyMap.has_same_requests_out(
+  self,
+  earlier: CostlyMap<Item, Feature, Value>,
+) -> Bool {
+  every item: Item { @is_asked(item) == earlier.is_asked(item) }
 }
