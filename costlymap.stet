@@ -234,8 +234,6 @@ fn CostlyMap.ask(edit self, take item: Item) -> Request<Item> {
 
 // Whether the map would still accept an answer to this request.
 pub fn CostlyMap.is_pending(self, request: Request<Item>) -> Bool {
-  claim if result { request.map_id == @id }
-
   request.map_id == @id
     and @roster.entries.get(request.item) is some(entry)
     and entry.status == :asked(request.ticket)
@@ -261,6 +259,7 @@ pub fn CostlyMap.answer(
   take feature: Feature,
 ) -> ignorable Bool {
   claim result == (old self).is_pending(request) and not @is_pending(request)
+  claim if request.map_id != @id { not result }
   claim @request_count(request.item) == (old self).request_count(request.item)
   claim if result {
     @answers(request.item) == (old self).answers(request.item) + [old feature]
@@ -283,6 +282,7 @@ pub fn CostlyMap.answer(
 // longer pending.
 pub fn CostlyMap.set_aside(edit self, request: Request<Item>) -> ignorable Bool {
   claim result == (old self).is_pending(request) and not @is_pending(request)
+  claim if request.map_id != @id { not result }
   claim @request_count(request.item) == (old self).request_count(request.item)
   claim if result {
     @is_set_aside(request.item) and @differs_only_at(request.item, old self)
@@ -477,6 +477,8 @@ fn CostlyMap.arrival(self, item: Item) -> Size {
 }
 
 // The claims above are written in terms of these definitions.
+
+pub spec fn CostlyMap.stage_count(self) -> Int { @stage_costs.size }
 
 // The features that the caller has given for an item since its last change, in stage order.
 pub spec fn CostlyMap.answers(self, item: Item) -> [Feature] {

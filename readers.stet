@@ -80,9 +80,9 @@ fn CostlyMap.answer_with<Item, Feature, Value, E>(
 ) fails E {
   proved require @is_pending(request)
   claim @has_only_read(read_feature, old self) and @differs_only_at(request.item, old self)
-  claim not @is_asked(request.item) and @request_count(request.item) == request.stage + 1
+  claim @request_count(request.item) == request.stage + 1 and not @is_asked(request.item)
+  claim @is_set_aside(request.item) or (succeeds and @answers(request.item).size > request.stage)
   claim @remembers_all_of(old self) and @keeps_values_of(old self)
-  claim if fails { @is_set_aside(request.item) }
 
   found = read_feature(request.item, request.stage) catch failure {
     @set_aside(request)

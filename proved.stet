@@ -1,0 +1,124 @@
+// This file is only here for its proofs, and the package's users can't import it.
+import ./costlymap { CostlyMap, Cost, Verdict }
+
+pub type Numbers = CostlyMap<Int, Int, ()>
+
+// A call that takes a closure is proved for the closures that this project gives it. These look
+// their results up in any table, so they stand for all that give one result for an item and stage.
+
+pub type Reading = feature(Int) | failure
+pub data ReadFailed {}
+
+// This is keyed by item and stage, and a feature that's missing can't be read.
+pub type Readings = Map<(Int, Size), Reading>
+
+fn read_from(readings: Readings, item: Int, stage: Size) -> Int? {
+  match try readings.get((item, stage)) {
+    :feature(feature) => feature
+    :failure => fail ReadFailed {}
+  }
+}
+
+pub fn settle_from(edit map: Numbers, readings: Readings) {
+  map.settle((item, stage) => read_from(readings, item, stage))
+}
+
+pub fn lookup_from(edit map: Numbers, sought: Int, readings: Readings) -> Verdict<Int> {
+  map.lookup_with(sought, (item, stage) => read_from(readings, item, stage))
+}
+
+pub fn insert_from(edit map: Numbers, added: Int, readings: Readings) -> Verdict<Int> {
+  map.insert_with(added, (), (item, stage) => read_from(readings, item, stage))
+}
+
+// What each item's feature really is at each stage. One that's missing can't be read.
+pub type Features = Map<(Int, Size), Int>
+
+// The whole job, judged by what the items really are, and not by what the map was told. However
+// many of them are unreadable, two items end up in one group exactly when they're duplicates.
+pub fn find_duplicates(items: [Int], stage_costs: [Cost], features: Features) -> List<List<Int>> {
+  require not stage_costs.is_empty()
+  claim succeeds
+  claim if succeeds {
+    every a in items {
+      every b in items {
+        a == b
+          or are_duplicates(a, b, stage_costs.size, features)
+            == any group in result { group.has(a) and group.has(b) }
+      }
+    }
+  }
+
+  var map = Numbers.new(stage_costs)
+  for at, item in items {
+    invariant map.stage_count() == stage_costs.size
+    invariant every each: Int { map.request_count(each) == 0 }
+    invariant every each in items[..at] { map.get(each) is not none }
+
+    map.insert(item, ())
+  }
+
+  map.settle((item, stage) => features.get((item, stage)))
+  prove every item in items { map.get(item) is not none }
+  prove every item: Int { knows_only_the_truth(map, item, features) }
+  prove every a in items {
+    every b in items {
+      a == b
+        or are_duplicates(a, b, stage_costs.size, features)
+          == (map.is_member(a) and map.is_match(a, b))
+    }
+  } by {
+    matches_are_duplicates(map, a, b, features)
+  }
+
+  groups = map.groups()
+  prove every a in items {
+    every b in items {
+      a == b
+        or (map.is_member(a) and map.is_match(a, b))
+          == any group in groups { group.has(a) and group.has(b) }
+    }
+  } by {
+    prove if map.is_member(a) and map.is_match(a, b) { map.has_match(a) }
+    prove if map.is_member(a) and map.is_match(a, b) { groups.count(group => group.has(a)) == 1 }
+    prove if map.is_member(a) and map.is_match(a, b) {
+      any group in groups { group.has(a) }
+    }
+
+    prove every group in groups {
+      if group.has(a) and a != b { group.has(b) == map.is_match(a, b) }
+    }
+  }
+
+  groups
+}
+
+pub spec fn are_duplicates(a: Int, b: Int, stage_count: Int, features: Features) -> Bool {
+  every stage in 0..stage_count {
+    features.has((a, stage)) and features.get((a, stage)) == features.get((b, stage))
+  }
+}
+
+spec fn knows_only_the_truth(map: Numbers, item: Int, features: Features) -> Bool {
+  answers = map.answers(item)
+  map.request_count(item) <= map.stage_count()
+    and (every stage: Size {
+      stage >= answers.size or features.get((item, stage)) == answers[stage]
+    })
+    and not (map.is_set_aside(item) and features.has((item, answers.size)))
+}
+
+proof fn matches_are_duplicates(map: Numbers, a: Int, b: Int, features: Features) {
+  require map.is_settled() and map.get(a) is not none and map.get(b) is not none
+  require knows_only_the_truth(map, a, features) and knows_only_the_truth(map, b, features)
+  claim a == b
+    or are_duplicates(a, b, map.stage_count(), features)
+      == (map.is_member(a) and map.is_match(a, b))
+
+  if a != b and are_duplicates(a, b, map.stage_count(), features) {
+    prove map.is_member(a) and map.is_member(b)
+    prove map.is_settled_for(a)
+    prove not map.differ(a, b)
+    prove map.agree(a, b)
+  }
+}
