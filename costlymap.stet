@@ -171,6 +171,7 @@ pub fn CostlyMap.next_request(edit self) -> Request<Item>? {
   }
 
   claim @has_requested(result, old self)
+  claim if result is not none { @roster.unasked_count() < (old @roster).unasked_count() }
   claim (result is none) == (old self).has_asked_all_it_can()
   claim if result is none { identical(self, old self) }
 
@@ -195,6 +196,10 @@ pub fn CostlyMap.lookup(edit self, item: Item) -> Progress<Item> {
   claim @has_requested(if result is :needs(request) { some(request) } else { none }, old self)
   claim every other: Item { @knows(other) == (other == item or (old self).knows(other)) }
   claim if result is :needs(request) { @has_just_made(request, old self) }
+  claim if result is :needs(_) and (old self).knows(item) {
+    @roster.unasked_count() < (old @roster).unasked_count()
+  }
+
   claim if result is :needs(request) {
     if request.item == item {
       @ties_with_stored(item, request.stage)
@@ -220,6 +225,7 @@ fn CostlyMap.ask(edit self, take item: Item) -> Request<Item> {
   claim result.item == old item and result.stage == (old self).answers(result.item).size
   claim @has_just_made(result, old self) and @differs_only_at(result.item, old self)
   claim @has_requested(result, old self) and @keeps_values_of(old self)
+  claim @roster.unasked_count() == (old @roster).unasked_count() - 1
   claim if (old @roster).has_other_member(result.item, (old @roster).entries[result.item].known()) {
     @ties_with_stored(result.item, result.stage)
   }
@@ -260,6 +266,7 @@ pub fn CostlyMap.answer(
 ) -> ignorable Bool {
   claim result == (old self).is_pending(request) and not @is_pending(request)
   claim if request.map_id != @id { not result }
+  claim @roster.unasked_count() == (old @roster).unasked_count()
   claim @request_count(request.item) == (old self).request_count(request.item)
   claim if result {
     @answers(request.item) == (old self).answers(request.item) + [old feature]
@@ -283,6 +290,7 @@ pub fn CostlyMap.answer(
 pub fn CostlyMap.set_aside(edit self, request: Request<Item>) -> ignorable Bool {
   claim result == (old self).is_pending(request) and not @is_pending(request)
   claim if request.map_id != @id { not result }
+  claim @roster.unasked_count() == (old @roster).unasked_count()
   claim @request_count(request.item) == (old self).request_count(request.item)
   claim if result {
     @is_set_aside(request.item) and @differs_only_at(request.item, old self)

@@ -38,6 +38,7 @@ pub type Features = Map<(Int, Size), Int>
 // many of them are unreadable, two items end up in one group exactly when they're duplicates.
 pub fn find_duplicates(items: [Int], stage_costs: [Cost], features: Features) -> List<List<Int>> {
   require not stage_costs.is_empty()
+  claim terminates
   claim succeeds
   claim if succeeds {
     every a in items {

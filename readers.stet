@@ -13,8 +13,10 @@ pub fn CostlyMap.settle<Item, Feature, Value, E>(
   claim @has_only_read(read_feature, old self) and @has_same_requests_out(old self)
   claim if succeeds { @has_asked_all_it_can() } else { not @sets_aside_no_more_than(old self) }
   claim if succeeds and not (old self).has_request_out() { @is_settled() }
+  claim terminates
 
   loop {
+    decreases @roster.unasked_count()
     invariant @has_only_read(read_feature, old self) and @has_same_requests_out(old self)
     invariant @remembers_all_of(old self) and (old self).sets_aside_no_more_than(self)
 
@@ -38,7 +40,10 @@ pub fn CostlyMap.lookup_with<Item, Feature, Value, E>(
     @must_wait_for(item) or not @sets_aside_no_more_than(old self)
   }
 
+  claim terminates
+
   loop {
+    decreases (Int(not @knows(item)), @roster.unasked_count())
     invariant @has_only_read(read_feature, old self) and @has_same_requests_out(old self)
     invariant @remembers_all_of(old self) and (old self).sets_aside_no_more_than(self)
 
@@ -69,6 +74,8 @@ pub fn CostlyMap.insert_with<Item, Feature, Value, E>(
     @must_wait_for(item) or not @sets_aside_no_more_than(old self)
   }
 
+  claim terminates
+
   _ = @insert(item, value)
   @lookup_with(item, read_feature)
 }
@@ -83,6 +90,7 @@ fn CostlyMap.answer_with<Item, Feature, Value, E>(
   claim @request_count(request.item) == request.stage + 1 and not @is_asked(request.item)
   claim @is_set_aside(request.item) or (succeeds and @answers(request.item).size > request.stage)
   claim @remembers_all_of(old self) and @keeps_values_of(old self)
+  claim @roster.unasked_count() == (old @roster).unasked_count()
 
   found = read_feature(request.item, request.stage) catch failure {
     @set_aside(request)

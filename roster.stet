@@ -72,6 +72,7 @@ pub fn Roster.add(edit self, item: Item, take entry: Entry<Value>) {
   require not @entries.has(item)
   proved require entry.fits(@stage_count)
   claim identical(@entries.get(item), some(old entry))
+  claim @unasked_count() == (old self).unasked_count() + (old entry).unasked_count(@stage_count)
   claim @differs_only_at(item, old self)
   claim every prefix: Prefix {
     @holder_count(prefix) == (old self).holder_count(prefix) + Int((old entry).holds(prefix))
@@ -105,6 +106,9 @@ pub fn Roster.add(edit self, item: Item, take entry: Entry<Value>) {
 
 pub fn Roster.remove(edit self, item: Item) -> Entry<Value>? {
   claim identical(result, (old @entries).get(item)) and not @entries.has(item)
+  claim @unasked_count()
+    == (old self).unasked_count()
+      - (if result is some(entry) { entry.unasked_count(@stage_count) } else { 0 })
   claim @differs_only_at(item, old self)
   claim every prefix: Prefix {
     @holder_count(prefix)
@@ -325,6 +329,10 @@ pub spec fn Entry.fits(self, stage_count: Int) -> Bool {
     and every length, prefix in @path { prefix.length == length }
 }
 
+pub spec fn Entry.unasked_count(self, stage_count: Int) -> Int {
+  max(stage_count - @path.size + Int(@status is :idle), 0)
+}
+
 pub spec fn Entry.holds(self, prefix: Prefix) -> Bool {
   prefix.length < @path.size and @path[prefix.length] == prefix
 }
@@ -377,6 +385,13 @@ pub spec fn Roster.has_straggler_before(self, entry: Entry<Value>) -> Bool {
   any _, other in @entries {
     1 <= other.path.size < entry.path.size and other.ends_at(entry.path[other.path.size - 1])
   }
+}
+
+// How many features haven't been requested. Each request lowers this, so they can't go on forever.
+pub spec fn Roster.unasked_count(self) -> Int {
+  claim result >= 0
+
+  @entries.entry_list().sum(pair => pair.value.unasked_count(@stage_count))
 }
 
 pub spec fn Roster.holder_count(self, prefix: Prefix) -> Int {
