@@ -37,7 +37,6 @@ proof fn ties_are_indexed<Item: Key + Copy + Owned, Feature: Key + Copy + Owned,
   claim map.needs_feature(item) == map.roster.is_tied(item)
 
   spec known = map.roster.entries[item].known()
-  prove map.answers(item).size == known.length
   prove every other, entry in map.roster.entries {
     map.tie(item, other, known.length) == entry.holds(known)
   } by {
@@ -53,11 +52,6 @@ proof fn undecided_items_tie<Item: Key + Copy + Owned, Feature: Key + Copy + Own
 ) {
   claim (map.agree(a, b) or map.differ(a, b))
     == not (map.needs_feature_for(a, b) or map.needs_feature_for(b, a))
-
-  prove map.answers(a).size <= map.stage_costs.size and map.answers(b).size <= map.stage_costs.size
-
-  spec shared = min(map.answers(a).size, map.answers(b).size)
-  prove map.differ(a, b) == not map.tie(a, b, shared)
 }
 
 // What it means for an item to need a feature, or for another to need one, in terms of prefixes.
@@ -73,7 +67,6 @@ proof fn needs_are_indexed<Item: Key + Copy + Owned, Feature: Key + Copy + Owned
   claim map.agree(a, b) == (first.path.size > map.stage_costs.size and second.holds(first.known()))
 
   prove map.answers(a).size == first.known().length
-  prove map.answers(b).size == second.known().length
   ties_share_a_prefix(map, a, b, first.known().length)
 }
 
@@ -99,9 +92,6 @@ proof fn settling_is_indexed<Item: Key + Copy + Owned, Feature: Key + Copy + Own
     == (not map.roster.has_tie(entry) and not map.roster.has_straggler_before(entry))
 
   roster.counts_other_members(map.roster, item, entry.known())
-  prove map.roster.has_tie(entry)
-    == (entry.path.size <= map.stage_costs.size
-      and map.roster.has_other_member(item, entry.known()))
   prove every other, theirs in map.roster.entries {
     (map.agree(item, other) or map.differ(item, other))
       == not ((entry.path.size <= map.stage_costs.size and theirs.holds(entry.known()))
@@ -139,8 +129,6 @@ proof fn settled_means_no_needs<Item: Key + Copy + Owned, Feature: Key + Copy + 
       (map.agree(a, b) or map.differ(a, b))
         == not (map.needs_feature_for(a, b) or map.needs_feature_for(b, a))
     }
-  } by {
-    undecided_items_tie(map, a, b)
   }
 }
 
@@ -171,7 +159,6 @@ proof fn waiting_is_indexed<Item: Key + Copy + Owned, Feature: Key + Copy + Owne
     undecided_items_tie(map, item, other)
     needs_are_indexed(map, item, other)
     needs_are_indexed(map, other, item)
-    prove if map.needs_feature_for(item, other) { map.roster.is_tied(item) }
     prove if map.needs_feature_for(other, item) {
       not map.roster.has_other_idle(item, theirs.known())
     }
@@ -188,9 +175,7 @@ proof fn groups_are_indexed<Item: Key + Copy + Owned, Feature: Key + Copy + Owne
   spec key = map.roster.entries[item].known()
   agreement_is_indexed(map, item)
   if map.is_member(item) and key.length == map.stage_costs.size {
-    prove map.roster.entries[item].is_idle_at(key)
     roster.counts_other_idle(map.roster, item, key)
-    prove map.has_match(item) == map.roster.has_other_idle(item, key)
   }
 }
 

@@ -116,10 +116,5 @@ proof fn matches_are_duplicates(map: Numbers, a: Int, b: Int, features: Features
     or are_duplicates(a, b, map.stage_count(), features)
       == (map.is_member(a) and map.is_match(a, b))
 
-  if a != b and are_duplicates(a, b, map.stage_count(), features) {
-    prove map.is_member(a) and map.is_member(b)
-    prove map.is_settled_for(a)
-    prove not map.differ(a, b)
-    prove map.agree(a, b)
-  }
+  if a != b and are_duplicates(a, b, map.stage_count(), features) { prove not map.differ(a, b) }
 }

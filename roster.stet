@@ -484,16 +484,6 @@ proof fn finds_stragglers<Item: Key + Copy + Owned, Value: Owned>(
 ) {
   claim (roster.classes.get(prefix) is some(class) and class.has_stragglers())
     == any _, entry in roster.entries { entry.ends_at(prefix) }
-
-  prove (class_asked_count(roster.classes, prefix) > 0)
-    == any _, entry in roster.entries { entry.is_asked_at(prefix) }
-  prove every item, entry in roster.entries {
-    entry.is_idle_at(prefix) == is_listed(roster.classes, prefix, item)
-  }
-
-  if roster.classes.get(prefix) is some(class) and not class.idle.is_empty() {
-    prove is_listed(roster.classes, prefix, class.idle.key_at(0))
-  }
 }
 
 // The size of an idle member's list tells whether there's another.
@@ -506,16 +496,7 @@ pub proof fn counts_other_idle<Item: Key + Copy + Owned, Value: Owned>(
   claim roster.classes.has(prefix)
   claim (roster.classes[prefix].idle.size >= 2) == roster.has_other_idle(item, prefix)
 
-  prove is_listed(roster.classes, prefix, item)
-
   spec idle = roster.classes[prefix].idle
-  prove every other, entry in roster.entries {
-    entry.is_idle_at(prefix) == is_listed(roster.classes, prefix, other)
-  }
 
-  if idle.size >= 2 {
-    prove idle.key_at(0) != idle.key_at(1)
-    prove is_listed(roster.classes, prefix, idle.key_at(0))
-      and is_listed(roster.classes, prefix, idle.key_at(1))
-  }
+  if idle.size >= 2 { prove idle.key_at(0) != idle.key_at(1) }
 }
