@@ -16,7 +16,7 @@ import ./roster { Entry, Roster, Stored }
 pub type Cost = Int where it >= 0
 
 // Asks the caller for `item`'s feature at `stage`, which counts from 0. Give it back only to the
-// map that made it. Another map can only tell that it's a stranger's if their ids differ.
+// map that made it. Another map is only sure to refuse it if their ids differ.
 pub type Request<Item: Key + Copy + Owned> {
   pub readonly item: Item,
   pub readonly stage: Size,
@@ -72,6 +72,11 @@ pub type CostlyMap<Item: Key + Copy + Owned, Feature: Key + Copy + Owned, Value:
 
   // A request that has been answered or withdrawn is never pending again.
   claim every pub method { @revives_no_request_of(old self) }
+
+  // Until then it stays pending, whatever other calls come in between.
+  claim every pub method except [answer, set_aside, mark_changed, remove] {
+    @keeps_requests_of(old self)
+  }
 
   // An item is set aside only on the caller's word, and stays so until it's changed or removed.
   claim every pub method except [set_aside, settle, lookup_with, insert_with] {
@@ -719,6 +724,12 @@ pub spec fn CostlyMap.revives_no_request_of(
 ) -> Bool {
   @next_ticket >= earlier.next_ticket and every request: Request<Item> {
     if request.ticket < earlier.next_ticket and @is_pending(request) { earlier.is_pending(request) }
+  }
+}
+
+pub spec fn CostlyMap.keeps_requests_of(self, earlier: CostlyMap<Item, Feature, Value>) -> Bool {
+  every request: Request<Item> {
+    if earlier.is_pending(request) { @is_pending(request) }
   }
 }
 
