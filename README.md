@@ -52,7 +52,7 @@ it with `stet build demo/main.stet -o tmp/demo`, and run `tmp/demo FOLDER`.
 | `insert(item, value)` | Stores a value. If the item ties with another, the insertion pauses. |
 | `next_request()` | Returns an `item` and a `stage` that a paused insertion needs, or none. |
 | `lookup(item)` | Takes a step toward finding an equal stored item. It returns `:needs(request)`, `:waiting` for a request that's already out, or `:done` with `:equal_to(other)`, `:distinct` or `:unreadable`. |
-| `answer(request, feature)` | Gives the map a feature. It returns false if the request is no longer pending. |
+| `answer(request, feature)` | Gives the map a feature. It returns false if the request isn't pending. |
 | `set_aside(request)` | Says that the feature can't be read. The others go on without that item. |
 | `settle(read)`, `insert_with(item, value, read)`, `lookup_with(item, read)` | Answer the requests with a closure, which returns none for what it can't read. |
 | `mark_changed(item)` | Forgets the item's answers, and gives an unreadable item another try. |
@@ -70,27 +70,67 @@ it with `stet build demo/main.stet -o tmp/demo`, and run `tmp/demo FOLDER`.
 - Items are only as equal as their features say. If the last is a hash, choose one that won't collide.
 
 A call about one item takes time in proportion to the stages answered so far, however large the map
-is, apart from the list that `equals_of` returns. A million numbers with three stages took 1 to 2.5
-seconds to insert, group and remove, in at most 600 MB.
+is, apart from the list that `equals_of` returns. A million numbers with three stages took 1 to 3.5
+seconds to insert, group and remove, in at most 600 MB. A very long ladder is slower: 400 numbers
+that tied on up to 200 stages took 0.4 seconds.
 
 ## What's proved
+Here the *others* are the stored items that haven't been set aside.
+
+**Equal items**
 - Items that `lookup`, `groups` or `equals_of` calls equal have an answer for every stage, and the
   same ones. None that they return has been set aside.
-- A feature is requested only for an item whose answers for all earlier stages match another's. That
-  other is a stored item that hasn't been set aside, or the item that's being looked up.
+- None is missed. `groups` puts each item that has an equal in exactly one group, with all of its
+  equals, and `equals_of` returns all of them. `:distinct` means that the item differs from each of
+  the others at some stage.
+- `groups` and `equals_of` fail exactly when two of the items that they compare are neither known to
+  be equal nor known to differ.
+
+**Requests**
+- A feature is requested only for an item whose answers for all earlier stages match those of one of
+  the others, or of the item that's being looked up.
+- `next_request` returns none exactly when every stored, readable item that ties has a request out.
+  `lookup` waits only if it needs the answer to a request that's out.
 - No feature is requested twice, unless its item was marked changed or removed in between.
 - Marking an item changed or removing it forgets its answers and no other item's. An answer to a
-  request from before then is never accepted.
+  request from before then is never accepted, and nor is a request from a map with another id.
+- A feature is freed once no item has it as an answer.
 
-The proofs are checked for Int items, with Int features and with the demo's, and are about calls
-that return. Those of the calls that take a closure cover only the closures in this project.
+**Unreadable items**
+- An item is set aside only by `set_aside`, or when a closure gives nothing for it. It keeps its
+  value, nothing is requested for its sake, and no call waits for it.
+
+**Closures**
+- `settle`, `lookup_with` and `insert_with` come to an end. Each answer that they keep is what the
+  closure gave for that item and stage. Even if it fails, they leave no new request out.
+- The verdicts of the last two are right in the same sense as `lookup`'s. They fail only if they've
+  set an item aside, or need the answer to a request that's out.
+- If no request was out, `groups` succeeds after a `settle` that did.
+- Insert any items in a new map and settle it, and two of them are in one group exactly when both
+  can be read at every stage and have the same features (proved.stet).
+
+**Costs**
+- `spent` is the cost of just the features that were requested, for the items that the map knows
+  now, each since its last change. `avoided` is that of the remaining stages of each readable item
+  that has been told apart from the others, and `unresolved` is all the rest. That goes for `costs`
+  and `costs_by`.
+
+### Where the proofs stop
+- They're checked for Int items, with Int features and with the demo's. They're about calls that
+  return or fail, and not those that panic.
+- A call that takes a closure is proved for the closures in this project. For `settle`,
+  `lookup_with` and `insert_with`, those include one that reads from any table of features and
+  failures. A closure whose result changes from call to call is only tested.
+- They take your word for each feature, and for when an item has changed. They say nothing about
+  giving a request to another map with the same id.
 
 ## What's only tested
-- That no equal items are missed: answering every request settles the map, `groups` and `equals_of`
-  are then complete, and `:distinct` is right.
-- That an unreadable item holds up no others.
-- The costs, the order of the lists, and that a closure's answers reach the right requests.
-- That no call panics, and that removed items' features are freed.
+- That a closure is called just once for each request, and that its failure reaches the caller.
+- The order of the lists, that `equals_of` repeats no item, and that a lookup stops at the first
+  equal item that it knows of.
+- `size`, `items`, `unreadable_items`, `pending_requests` and the value that `insert` returns.
+- That no call panics, and the speed.
 
-The main test compares the map with a plain model, over random calls with many requests out at once.
-That a map has at least one stage, and that no cost is negative, is checked at run time.
+The main test compares the map with a plain model, over random calls with many requests out at once,
+closures that fail, and ladders of up to 70 stages. That a map has at least one stage, and that no
+cost is negative, is checked at run time.
