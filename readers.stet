@@ -19,7 +19,7 @@ pub fn CostlyMap.settle<Item, Feature, Value, E>(
     decreases @roster.unasked_count()
     invariant @has_only_read(read_feature, old self) and @has_same_requests_out(old self)
     invariant @remembers_all_of(old self) and (old self).sets_aside_no_more_than(self)
-    invariant @keeps_requests_of(old self)
+    invariant @keeps_requests_of(old self) and @revives_no_request_of(old self)
 
     request = @next_request() else break
     @answer_with(request, read_feature)
@@ -47,7 +47,7 @@ pub fn CostlyMap.lookup_with<Item, Feature, Value, E>(
     decreases (Int(not @knows(item)), @roster.unasked_count())
     invariant @has_only_read(read_feature, old self) and @has_same_requests_out(old self)
     invariant @remembers_all_of(old self) and (old self).sets_aside_no_more_than(self)
-    invariant @keeps_requests_of(old self)
+    invariant @keeps_requests_of(old self) and @revives_no_request_of(old self)
 
     match @lookup(item) {
       :needs(request) => @answer_with(request, read_feature)
