@@ -3,6 +3,9 @@
 // Two items tie on their first n stages exactly when they have the same Prefix of length n, so the
 // rest of the package compares Prefixes and never features. Items that tie also share the memory
 // for those features, which matters when one is a file's whole contents.
+//
+// A function with a `proved require` is `internal`. If it were `pub`, every program that imports
+// the package would have to prove that, and all the claims that it rests on.
 
 // Stands for the first `length` features of a key.
 pub data Prefix { id: Size, length: Size }
@@ -40,7 +43,7 @@ pub type Prefixes<Feature: Key + Copy + Owned> {
 pub fn Prefixes.new() -> Prefixes<Feature> { Prefixes { ids: Map(), nodes: Map(), next_id: 1 } }
 
 // Returns the prefix that is `parent` followed by `feature`. The caller holds it until `release`.
-pub fn Prefixes.extend(edit self, parent: Prefix, take feature: Feature) -> Prefix {
+internal fn Prefixes.extend(edit self, parent: Prefix, take feature: Feature) -> Prefix {
   proved require @has_made(parent)
   claim @has_made(result) and result.length == parent.length + 1
   claim @features(result) == (old self).features(parent) + [old feature]
@@ -63,7 +66,7 @@ pub fn Prefixes.extend(edit self, parent: Prefix, take feature: Feature) -> Pref
 }
 
 // Undoes one `extend`. A prefix that nobody holds is freed, and its number is never used again.
-pub fn Prefixes.release(edit self, prefix: Prefix) {
+internal fn Prefixes.release(edit self, prefix: Prefix) {
   proved require @has_made(prefix)
   claim @keeps_all_of(old self) and @changes_holders(prefix, -1, old self)
 

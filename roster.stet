@@ -1,6 +1,9 @@
 // Keeps an entry for each item, and an index of which items tie.
 //
 // An entry is changed by removing it and adding it back, so only those two calls keep up the index.
+//
+// A function with a `proved require` is `internal`. If it were `pub`, every program that imports
+// the package would have to prove that, and all the claims that it rests on.
 import ./prefixes { Prefix }
 
 // What has become of an item's next feature. No two requests have the same ticket.
@@ -68,7 +71,7 @@ pub fn Roster.new(stage_count: Size) -> Roster<Item, Value> {
   Roster { stage_count, entries: Map(), classes: Map(), open: Set() }
 }
 
-pub fn Roster.add(edit self, item: Item, take entry: Entry<Value>) {
+internal fn Roster.add(edit self, item: Item, take entry: Entry<Value>) {
   require not @entries.has(item)
   proved require entry.fits(@stage_count)
   claim identical(@entries.get(item), some(old entry))
@@ -250,7 +253,7 @@ pub fn Roster.next_to_ask_for(self, item: Item) -> Item? {
 }
 
 // Whether every other member has either been told apart from this entry or found equal to it.
-pub fn Roster.is_settled_for(self, entry: Entry<Value>) -> Bool {
+internal fn Roster.is_settled_for(self, entry: Entry<Value>) -> Bool {
   proved require entry.fits(@stage_count)
   claim result == (not @has_tie(entry) and not @has_straggler_before(entry))
 
@@ -284,7 +287,7 @@ pub fn Roster.find_equal(self, item: Item) -> Item? {
 }
 
 // Returns the members that are known to agree with `entry` at every stage.
-pub fn Roster.equal_members(self, entry: Entry<Value>) -> List<Item> {
+internal fn Roster.equal_members(self, entry: Entry<Value>) -> List<Item> {
   proved require entry.fits(@stage_count)
   claim every item: Item {
     result.has(item)
