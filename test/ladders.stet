@@ -1,24 +1,67 @@
 // Compares a few items on a very long ladder, as when large files are read a block at a time. Each
-// run takes a fraction of a second, or many minutes if a call's work grows with the answers so far.
-import costlymap { CostlyMap }
+// run takes about a second, or many minutes if a step's work grows with the answers so far.
+import costlymap { CostlyMap, Request, Verdict }
 
 const stage_count = 200_000
-const time_limit = 20s
+const time_limit = 30s
+
+// Items 0 and 1 are equal. Item 2 differs from them at the last stage, and item 3 halfway.
+const first_differences = [stage_count, stage_count, stage_count - 1, stage_count / 2]
 
 type Numbers = CostlyMap<Int, Int, ()>
 
-fn read_block(start: MonotonicTime, stage: Size) -> Int {
-  if Clock.monotonic() - start > time_limit { panic("out of time at stage {stage}") }
-  stage
+// How the caller gets the map to compare item 0 with the others.
+type Way = next_request | settle | lookup_with | lookup_until_waiting
+
+// Which side of that comparison has all of its answers already.
+type Known = neither | sought | others
+
+fn read_block(start: MonotonicTime, item: Int, stage: Size) -> Int {
+  if Clock.monotonic() - start > time_limit { panic("out of time") }
+  if stage < first_differences[item] { 0 } else { item }
+}
+
+fn reply(edit map: Numbers, request: Request<Int>, start: MonotonicTime) {
+  map.answer(request, read_block(start, request.item, request.stage))
+}
+
+fn answer_all(edit map: Numbers, start: MonotonicTime) {
+  while map.next_request() is some(request) { reply(edit map, request, start) }
+}
+
+// Takes every request that the lookup will give before answering any, as parallel workers would.
+fn look_up_in_batches(edit map: Numbers, start: MonotonicTime) -> Verdict<Int> {
+  loop {
+    match map.lookup(0) {
+      :needs(_) => {}
+      :waiting => for request in map.pending_requests() { reply(edit map, request, start) }
+      :done(verdict) => return verdict
+    }
+  }
+}
+
+fn run(way: Way, known: Known) {
+  start = Clock.monotonic()
+  var map = Numbers.new(List.filled(stage_count, 1))
+  for item in 0..first_differences.size { map.insert(item, ()) }
+  if known is not :neither {
+    answer_all(edit map, start)
+    map.mark_changed(if known is :sought { 1 } else { 0 })
+  }
+
+  match way {
+    :next_request => answer_all(edit map, start)
+    :settle => map.settle((item, stage) => read_block(start, item, stage))
+    :lookup_with => _ = map.lookup_with(0, (item, stage) => read_block(start, item, stage))
+    :lookup_until_waiting => _ = look_up_in_batches(edit map, start)
+  }
+
+  if map.lookup(0) is not :done(:equal_to(1)) { panic("the equal item wasn't found") }
+  Console.print("{way.name}, {known.name} known: {(Clock.monotonic() - start).ms()} ms")
 }
 
 fn main() {
-  start = Clock.monotonic()
-  var map = Numbers.new(List.filled(stage_count, 1))
-  for item in 0..2 { map.insert(item, ()) }
-  while map.next_request() is some(request) {
-    map.answer(request, read_block(start, request.stage))
+  for way in Way.all {
+    for known in Known.all { run(way, known) }
   }
-
-  if map.groups() != [[0, 1]] { panic("wrong groups") }
 }
