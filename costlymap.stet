@@ -234,11 +234,9 @@ fn CostlyMap.ask(edit self, take item: Item) -> Request<Item> {
     @ties_with_stored(result.item, result.stage)
   }
 
-  var entry = @roster.remove(item) else panic("only an item that has an entry is asked")
-  (stage, ticket) = (entry.known().length, @next_ticket)
+  (stage, ticket) = (@roster.entries[item].known().length, @next_ticket)
   @next_ticket += 1
-  entry.status = :asked(ticket)
-  @roster.add(item, entry)
+  @roster.note_request(item, ticket)
   Request { item, stage, map_id: @id, ticket }
 }
 
@@ -281,10 +279,8 @@ pub fn CostlyMap.answer(
   }
 
   if not @is_pending(request) { return false }
-  var entry = @roster.remove(request.item) else panic("a pending request has an entry")
-  entry.path.push(@prefixes.extend(entry.known(), feature))
-  entry.status = :idle
-  @roster.add(request.item, entry)
+  known = @prefixes.extend(@roster.entries[request.item].known(), feature)
+  @roster.note_answer(request.item, known)
   true
 }
 

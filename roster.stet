@@ -1,6 +1,7 @@
 // Keeps an entry for each item, and an index of which items tie.
 //
-// An entry is changed by removing it and adding it back, so only those two calls keep up the index.
+// `note_request` and `note_answer` run once for each feature, so they touch just the end of an
+// entry's path. Any other change removes the entry and adds it back, which walks all of it.
 //
 // A function with a `proved require` is `internal`. If it were `pub`, every program that imports
 // the package would have to prove that, and all the claims that it rests on.
@@ -146,6 +147,55 @@ pub fn Roster.remove(edit self, item: Item) -> Entry<Value>? {
   }
 
   entry
+}
+
+// Notes that an item has been asked for its next feature.
+internal fn Roster.note_request(edit self, item: Item, ticket: Size) {
+  proved require @can_ask(item)
+  claim identical(
+    @entries.get(item),
+    some(Entry { ..(old @entries)[item], status: :asked(ticket) }),
+  )
+  claim @unasked_count() == (old self).unasked_count() - 1
+  claim @differs_only_at(item, old self)
+  claim every prefix: Prefix { @holder_count(prefix) == (old self).holder_count(prefix) }
+
+  edit entry = @entries[item]
+  entry.status = :asked(ticket)
+  if entry.is_member() {
+    edit own = @classes[entry.known()]
+    own.idle.swap_remove(item)
+    own.asked_count += 1
+    if not own.has_idle_tie() { @open.swap_remove(entry.known()) }
+  }
+}
+
+// Notes the answer to an item's request. `known` stands for all of its answers, with that one.
+internal fn Roster.note_answer(edit self, item: Item, known: Prefix) {
+  proved require @entries.get(item) is some(entry)
+    and entry.status is :asked(_)
+    and known.length == entry.path.size
+  claim @entries.get(item) is some(entry)
+    and entry.path == (old @entries)[item].path + [known]
+    and entry.status is :idle
+    and identical(entry.stored, (old @entries)[item].stored)
+  claim @unasked_count() == (old self).unasked_count()
+  claim @differs_only_at(item, old self)
+  claim every prefix: Prefix {
+    @holder_count(prefix) == (old self).holder_count(prefix) + Int(prefix == known)
+  }
+
+  edit entry = @entries[item]
+  if entry.is_member() {
+    @classes[entry.known()].asked_count -= 1
+    edit class = @classes.get_or_insert(known, Class {})
+    class.size += 1
+    class.idle.add(item)
+    if class.has_idle_tie() and known.length < @stage_count { @open.add(known) }
+  }
+
+  entry.path.push(known)
+  entry.status = :idle
 }
 
 fn Class.has_idle_tie(self) -> Bool { @size >= 2 and not @idle.is_empty() }
