@@ -217,6 +217,7 @@ pub fn CostlyMap.lookup(edit self, item: Item) -> Progress<Item> {
   if @is_set_aside(item) { return :done(:unreadable) }
   proof agreement_is_indexed(self, item)
   if @roster.find_equal(item) is some(other) { return :done(:equal_to(other)) }
+  proof paths_nest(self, item)
   if @roster.next_to_ask_for(item) is some(next) { return :needs(@ask(next)) }
 
   proof settling_is_indexed(self, item)
@@ -408,6 +409,7 @@ pub fn CostlyMap.equals_of(self, item: Item) -> List<Item> fails Unsettled {
   entry = @roster.entries.get(item) else unknown
   proof settling_is_indexed(self, item)
   proof agreement_is_indexed(self, item)
+  proof paths_nest(self, item)
   if not @roster.is_settled_for(entry) { fail Unsettled {} }
   @by_arrival(@roster.equal_members(entry).filter(other => other != item))
 }
@@ -438,6 +440,7 @@ pub fn CostlyMap.costs_by(self, cost_of: fn(Item, Size) -> Cost) -> Costs {
 
     item = @roster.entries.key_at(at)
     entry = @roster.entries.value_at(at)
+    proof paths_nest(self, item)
     is_resolved = entry.status is not :unreadable and @roster.is_settled_for(entry)
     prove is_resolved == @is_resolved(item) by { settling_is_indexed(self, item) }
     prove entry.request_count() == @request_count(item)

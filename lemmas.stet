@@ -29,6 +29,25 @@ proof fn ties_share_a_prefix<Item: Key + Copy + Owned, Feature: Key + Copy + Own
   }
 }
 
+proof fn paths_nest<Item: Key + Copy + Owned, Feature: Key + Copy + Owned, Value: Owned>(
+  map: CostlyMap<Item, Feature, Value>,
+  item: Item,
+) {
+  spec entry = map.entry_of(item)
+  claim map.roster.nests(entry)
+
+  prove every other, theirs in map.roster.entries {
+    every longer in entry.path {
+      every shorter in entry.path {
+        if shorter.length <= longer.length and theirs.holds(longer) { theirs.holds(shorter) }
+      }
+    }
+  } by {
+    ties_share_a_prefix(map, item, other, longer.length)
+    ties_share_a_prefix(map, item, other, shorter.length)
+  }
+}
+
 proof fn ties_are_indexed<Item: Key + Copy + Owned, Feature: Key + Copy + Owned, Value: Owned>(
   map: CostlyMap<Item, Feature, Value>,
   item: Item,

@@ -270,7 +270,8 @@ pub fn Roster.needs_feature(self, entry: Entry<Value>) -> Bool {
 
 // Returns an item to ask, so as to compare `item` with the members. Its own feature comes first,
 // and then those of the members that are closest to matching it.
-pub fn Roster.next_to_ask_for(self, item: Item) -> Item? {
+internal fn Roster.next_to_ask_for(self, item: Item) -> Item? {
+  proved require @entries.get(item) is some(entry) and @nests(entry)
   claim if result is some(next) {
     @can_ask(next)
       and if next == item {
@@ -291,12 +292,17 @@ pub fn Roster.next_to_ask_for(self, item: Item) -> Item? {
   proof counts_other_members(self, item, entry.known())
   if entry.status is :idle and @needs_feature(entry) { return item }
 
-  for at, prefix in reverse entry.path {
-    invariant every each in entry.path[at..] {
+  var end = entry.path.size
+  while end > 0 {
+    decreases end
+    invariant end <= entry.path.size
+    invariant every each in entry.path[end..] {
       each.length == @stage_count or not @has_other_idle(item, each)
     }
 
+    prefix = entry.path[end - 1]
     if prefix.length < @stage_count and @other_idle(item, prefix) is some(other) { return other }
+    end = @last_branch(entry, end - 1)
   }
 
   none
@@ -304,7 +310,7 @@ pub fn Roster.next_to_ask_for(self, item: Item) -> Item? {
 
 // Whether every other member has either been told apart from this entry or found equal to it.
 internal fn Roster.is_settled_for(self, entry: Entry<Value>) -> Bool {
-  proved require entry.fits(@stage_count)
+  proved require entry.fits(@stage_count) and @nests(entry)
   claim result == (not @has_tie(entry) and not @has_straggler_before(entry))
 
   prove every prefix in entry.path {
@@ -314,10 +320,38 @@ internal fn Roster.is_settled_for(self, entry: Entry<Value>) -> Bool {
     finds_stragglers(self, prefix)
   }
 
-  not @needs_feature(entry) and entry.path[..entry.known().length].all(prefix => {
-    not (@classes.get(prefix) is some(class) and class.has_stragglers())
-  })
+  if @needs_feature(entry) { return false }
+  var end = @last_branch(entry, entry.known().length)
+  while end > 0 {
+    decreases end
+    invariant end < entry.path.size
+    invariant @has_no_straggler_in(entry, end, entry.path.size - 1)
+
+    if @classes[entry.path[end - 1]].has_stragglers() { return false }
+    end = @last_branch(entry, end - 1)
+  }
+
+  true
 }
+
+// Returns the first place on an entry's path whose class is no larger than the one at `end`. No
+// member leaves the path between the two, so a search for stragglers can skip those stages.
+fn Roster.last_branch(self, entry: Entry<Value>, end: Size) -> Size {
+  proved require entry.fits(@stage_count) and @nests(entry) and end < entry.path.size
+  claim result <= end and @has_no_straggler_in(entry, result, end)
+
+  size = @class_size(entry.path[end])
+  first = end.partition_point(at => @class_size(entry.path[at]) > size)
+  prove every at in first..end {
+    every item, other in @entries { not other.ends_at(entry.path[at]) }
+  } by {
+    stragglers_shrink_classes(self, entry, item, first, at, end)
+  }
+
+  first
+}
+
+fn Roster.class_size(self, prefix: Prefix) -> Size { @classes.get(prefix)?.size else 0 }
 
 // Returns another member that's known to agree with `item` at every stage.
 pub fn Roster.find_equal(self, item: Item) -> Item? {
@@ -440,6 +474,28 @@ pub spec fn Roster.has_straggler_before(self, entry: Entry<Value>) -> Bool {
   }
 }
 
+// Whether no member's answers end at one of these places on the entry's path.
+spec fn Roster.has_no_straggler_in(self, entry: Entry<Value>, first: Int, end: Int) -> Bool {
+  every at, prefix in entry.path {
+    if first <= at < end {
+      every _, other in @entries { not other.ends_at(prefix) }
+    }
+  }
+}
+
+// Whoever holds one of this entry's prefixes also holds those before it.
+pub spec fn Roster.nests(self, entry: Entry<Value>) -> Bool {
+  every _, other in @entries { other.nests_in(entry) }
+}
+
+pub spec fn Entry.nests_in(self, entry: Entry<Value>) -> Bool {
+  every longer in entry.path {
+    every shorter in entry.path {
+      if shorter.length <= longer.length and @holds(longer) { @holds(shorter) }
+    }
+  }
+}
+
 // How many features haven't been requested. Each request lowers this, so they can't go on forever.
 pub spec fn Roster.unasked_count(self) -> Int {
   claim result >= 0
@@ -552,4 +608,32 @@ pub proof fn counts_other_idle<Item: Key + Copy + Owned, Value: Owned>(
   spec idle = roster.classes[prefix].idle
 
   if idle.size >= 2 { prove idle.key_at(0) != idle.key_at(1) }
+}
+
+// A member whose answers end partway along a path is in its earlier classes, and not its later
+// ones.
+proof fn stragglers_shrink_classes<Item: Key + Copy + Owned, Value: Owned>(
+  roster: Roster<Item, Value>,
+  entry: Entry<Value>,
+  item: Item,
+  first: Int,
+  at: Int,
+  end: Int,
+) {
+  require entry.fits(roster.stage_count) and roster.nests(entry)
+  require 0 <= first <= at < end < entry.path.size and roster.entries.has(item)
+  claim if roster.entries[item].ends_at(entry.path[at]) {
+    class_size(roster.classes, entry.path[first]) > class_size(roster.classes, entry.path[end])
+  }
+
+  if roster.entries[item].ends_at(entry.path[at]) {
+    prove every _, other in roster.entries {
+      if other.is_in_class(entry.path[end]) { other.is_in_class(entry.path[first]) }
+    }
+
+    prove roster.entries[item].is_in_class(entry.path[first])
+    prove not roster.entries[item].is_in_class(entry.path[end])
+    prove member_count(roster.entries, entry.path[first])
+      > member_count(roster.entries, entry.path[end])
+  }
 }

@@ -10,19 +10,24 @@ const first_differences = [stage_count, stage_count, stage_count - 1, stage_coun
 
 type Numbers = CostlyMap<Int, Int, ()>
 
-// How the caller gets the map to compare item 0 with the others.
-type Way = next_request | settle | lookup_with | lookup_until_waiting
+// How the caller gets the map to compare item 0 with the others. The closures come last, since a
+// proved one can't look at the clock, and so can't stop a slow run early.
+type Way = next_request | lookup_until_waiting | settle | lookup_with
 
 // Which side of that comparison has all of its answers already.
 type Known = neither | sought | others
 
-fn read_block(start: MonotonicTime, item: Int, stage: Size) -> Int {
+fn read_block(item: Int, stage: Size) -> Int? {
+  if stage < try first_differences.get(item) { 0 } else { item }
+}
+
+fn check_time(start: MonotonicTime) {
   if Clock.monotonic() - start > time_limit { panic("out of time") }
-  if stage < first_differences[item] { 0 } else { item }
 }
 
 fn reply(edit map: Numbers, request: Request<Int>, start: MonotonicTime) {
-  map.answer(request, read_block(start, request.item, request.stage))
+  check_time(start)
+  map.answer(request, read_block(request.item, request.stage) else panic("no such item"))
 }
 
 fn answer_all(edit map: Numbers, start: MonotonicTime) {
@@ -51,11 +56,12 @@ fn run(way: Way, known: Known) {
 
   match way {
     :next_request => answer_all(edit map, start)
-    :settle => map.settle((item, stage) => read_block(start, item, stage))
-    :lookup_with => _ = map.lookup_with(0, (item, stage) => read_block(start, item, stage))
+    :settle => map.settle(read_block)
+    :lookup_with => _ = map.lookup_with(0, read_block)
     :lookup_until_waiting => _ = look_up_in_batches(edit map, start)
   }
 
+  check_time(start)
   if map.lookup(0) is not :done(:equal_to(1)) { panic("the equal item wasn't found") }
   Console.print("{way.name}, {known.name} known: {(Clock.monotonic() - start).ms()} ms")
 }
