@@ -31,6 +31,20 @@ pub fn insert_from(edit map: Numbers, added: Int, readings: Readings) -> Verdict
   map.insert_with(added, (), (item, stage) => read_from(readings, item, stage))
 }
 
+// An importer that relies on a claim proves it again for its own types. The prover treats texts and
+// lists unlike numbers and records, so this has every call proved for those too.
+pub type Phrases = CostlyMap<Text, List<Text>, F64>
+
+pub fn call_with_phrases(phrase: Text, readings: Map<(Text, Size), List<Text>>) {
+  var map = Phrases.new([1, 10])
+  _ = map.insert_with(phrase, 0.5, (item, stage) => readings.get((item, stage)))
+  map.mark_changed(phrase)
+  map.settle((item, stage) => readings.get((item, stage)))
+  _ = (map.groups(), map.equals_of(phrase), map.feature(phrase, 0), map.costs())
+  _ = (map.items(), map.unreadable_items(), map.pending_requests())
+  map.remove(phrase)
+}
+
 // What each item's feature really is at each stage. One that's missing can't be read.
 pub type Features = Map<(Int, Size), Int>
 
