@@ -18,21 +18,25 @@ data Link<Feature: Key + Copy + Owned> { parent_id: Size, feature: Feature }
 
 type Node<Feature: Key + Copy + Owned> { link: Link<Feature>, holders: Size }
 
+// A proof's own lists have no limit on their items' sizes. In a record, these stay known to be
+// Features, which matters when a Feature is itself a list or a text.
+data Spelling<Feature: Key + Copy + Owned> { features: List<Feature> = [] }
+
 pub type Prefixes<Feature: Key + Copy + Owned> {
   ids: Map<Link<Feature>, Size>,
   nodes: Map<Size, Node<Feature>>,
   next_id: Size,
 
   // The features that each number stands for, even once it has been freed.
-  spellings: ProofOnly<List<List<Feature>>> = proof_only([[]]),
+  spellings: ProofOnly<List<Spelling<Feature>>> = proof_only([Spelling {}]),
 }
-  claim @spellings.size == @next_id and @next_id > 0 and @spellings[0].size == 0
+  claim @spellings.size == @next_id and @next_id > 0 and @spellings[0].features.size == 0
   claim every link, id in @ids {
     link.parent_id < id < @spellings.size
-      and @spellings[id] == @spellings[link.parent_id] + [link.feature]
+      and @spellings[id].features == @spellings[link.parent_id].features + [link.feature]
   }
   claim every id, node in @nodes {
-    id < @spellings.size and @spellings[id].last() == node.link.feature
+    id < @spellings.size and @spellings[id].features.last() == node.link.feature
   }
 
   // The two maps are each other's inverse, so a link has one number. Nothing is kept unless it's
@@ -44,7 +48,7 @@ pub fn Prefixes.new() -> Prefixes<Feature> { Prefixes { ids: Map(), nodes: Map()
 
 // Returns the prefix that is `parent` followed by `feature`. The caller holds it until `release`.
 internal fn Prefixes.extend(edit self, parent: Prefix, take feature: Feature) -> Prefix {
-  proved require @has_made(parent)
+  proved require @has_made(parent) and parent.length < Size.max_items()
   claim @has_made(result) and result.length == parent.length + 1
   claim @features(result) == (old self).features(parent) + [old feature]
   claim @keeps_all_of(old self) and @follows(result, parent)
@@ -59,7 +63,9 @@ internal fn Prefixes.extend(edit self, parent: Prefix, take feature: Feature) ->
 
   id = @next_id
   @next_id += 1
-  @spellings = proof_only(@spellings + [@spellings[parent.id] + [link.feature]])
+  @spellings = proof_only(
+    @spellings + [Spelling { features: @spellings[parent.id].features + [link.feature] }]
+  )
   @ids[link] = id
   @nodes[id] = Node { link, holders: 1 }
   Prefix { id, length }
@@ -89,11 +95,11 @@ pub fn Prefixes.is_empty(self) -> Bool { @nodes.is_empty() and @ids.is_empty() }
 
 // The features that a prefix stands for.
 pub spec fn Prefixes.features(self, prefix: Prefix) -> [Feature] {
-  if prefix.id < @spellings.size { @spellings[prefix.id] } else { [] }
+  if prefix.id < @spellings.size { @spellings[prefix.id].features } else { [] }
 }
 
 pub spec fn Prefixes.has_made(self, prefix: Prefix) -> Bool {
-  prefix.id < @spellings.size and @spellings[prefix.id].size == prefix.length
+  prefix.id < @spellings.size and @spellings[prefix.id].features.size == prefix.length
 }
 
 // How many times `extend` has returned this prefix, less the times that it has been released.
