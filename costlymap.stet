@@ -197,6 +197,10 @@ pub fn CostlyMap.next_request(edit self) -> Request<Item>? {
 pub fn CostlyMap.lookup(edit self, item: Item) -> Progress<Item> {
   claim if result is :done(verdict) { @is_right(verdict, item) }
   claim if result is :waiting { @must_wait_for(item) }
+
+  // Nothing is requested or waited for on behalf of an unreadable item, or once an equal is known.
+  claim if @is_set_aside(item) or @has_match(item) { result is :done(_) }
+
   claim @has_requested(if result is :needs(request) { some(request) } else { none }, old self)
   claim every other: Item { @knows(other) == (other == item or (old self).knows(other)) }
   claim if result is :needs(request) { @has_just_made(request, old self) }
@@ -208,7 +212,7 @@ pub fn CostlyMap.lookup(edit self, item: Item) -> Progress<Item> {
     if request.item == item {
       @ties_with_stored(item, request.stage)
     } else {
-      @tie(item, request.item, request.stage)
+      @is_member(request.item) and @tie(item, request.item, request.stage)
     }
   }
 

@@ -277,7 +277,7 @@ internal fn Roster.next_to_ask_for(self, item: Item) -> Item? {
       and if next == item {
         @has_other_member(item, @entries[item].known())
       } else {
-        @entries[item].path.has(@entries[next].known())
+        @entries[next].is_member() and @entries[item].path.has(@entries[next].known())
       }
   }
 
