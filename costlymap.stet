@@ -70,6 +70,9 @@ pub type CostlyMap<Item: Key + Copy + Owned, Feature: Key + Copy + Owned, Value:
   // Only a change or a removal makes the map forget a request or an answer.
   claim every pub method except [mark_changed, remove] { @remembers_all_of(old self) }
 
+  // No call asks for a feature unless there's a tie to break.
+  claim every pub method { @has_only_asked_about_ties(old self) }
+
   // A request that has been answered or withdrawn is never pending again.
   claim every pub method { @revives_no_request_of(old self) }
 
@@ -699,6 +702,29 @@ pub spec fn CostlyMap.has_requested(
       and @request_count(item)
         == earlier.request_count(item) + Int(request is some(made) and made.item == item)
   }
+}
+
+// Each item that has been asked for more ties with another, on all the stages before its last
+// request. One of the two is stored, and the other item hadn't been set aside.
+pub spec fn CostlyMap.has_only_asked_about_ties(
+  self,
+  earlier: CostlyMap<Item, Feature, Value>,
+) -> Bool {
+  every item: Item {
+    if @request_count(item) > earlier.request_count(item) {
+      any other: Item {
+        @explains_request(item, other) and not earlier.is_set_aside(other)
+      }
+    }
+  }
+}
+
+pub spec fn CostlyMap.explains_request(self, item: Item, other: Item) -> Bool {
+  other != item
+    and @knows(other)
+    and (@get(item) is not none or @get(other) is not none)
+    and @request_count(item) > 0
+    and @tie(item, other, @request_count(item) - 1)
 }
 
 pub spec fn CostlyMap.sets_aside_no_more_than(

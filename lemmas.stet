@@ -184,6 +184,30 @@ proof fn waiting_is_indexed<Item: Key + Copy + Owned, Feature: Key + Copy + Owne
   }
 }
 
+// A tie that explained a request still does so after later answers.
+proof fn explanations_last<Item: Key + Copy + Owned, Feature: Key + Copy + Owned, Value: Owned>(
+  earlier: CostlyMap<Item, Feature, Value>,
+  later: CostlyMap<Item, Feature, Value>,
+) {
+  require later.remembers_all_of(earlier) and later.keeps_values_of(earlier)
+  require every item: Item { not earlier.knows(item) or later.knows(item) }
+  claim later.keeps_explanations_of(earlier)
+}
+
+proof fn requests_stay_explained<Item: Key + Copy + Owned, Feature: Key + Copy + Owned, Value: Owned>(
+  first: CostlyMap<Item, Feature, Value>,
+  middle: CostlyMap<Item, Feature, Value>,
+  last: CostlyMap<Item, Feature, Value>,
+) {
+  require middle.has_only_asked_about_ties(first) and first.sets_aside_no_more_than(middle)
+  require last.has_only_asked_about_ties(middle)
+  require last.remembers_all_of(middle) and last.keeps_values_of(middle)
+  require every item: Item { not middle.knows(item) or last.knows(item) }
+  claim last.has_only_asked_about_ties(first)
+
+  explanations_last(middle, last)
+}
+
 proof fn groups_are_indexed<Item: Key + Copy + Owned, Feature: Key + Copy + Owned, Value: Owned>(
   map: CostlyMap<Item, Feature, Value>,
   item: Item,
@@ -266,6 +290,17 @@ proof fn counts_each_stage_once<Item: Key + Copy + Owned, Feature: Key + Copy + 
     spec asked = map.request_count(last)
     prove 0 <= asked <= map.stage_costs.size
     prove map.stage_costs[..asked].sum() + map.stage_costs[asked..].sum() == map.stage_costs.sum()
+  }
+}
+
+spec fn CostlyMap.keeps_explanations_of(self, earlier: CostlyMap<Item, Feature, Value>) -> Bool {
+  every item: Item {
+    every other: Item {
+      if earlier.explains_request(item, other)
+          and @request_count(item) == earlier.request_count(item) {
+        @explains_request(item, other)
+      }
+    }
   }
 }
 

@@ -20,8 +20,11 @@ pub fn CostlyMap.settle<Item, Feature, Value, E>(
     invariant @has_only_read(read_feature, old self) and @has_same_requests_out(old self)
     invariant @remembers_all_of(old self) and (old self).sets_aside_no_more_than(self)
     invariant @keeps_requests_of(old self) and @revives_no_request_of(old self)
+    invariant @has_only_asked_about_ties(old self)
 
+    spec before = self
     request = @next_request() else break
+    proof requests_stay_explained(old self, before, self)
     @answer_with(request, read_feature)
   }
 
@@ -48,6 +51,7 @@ pub fn CostlyMap.lookup_with<Item, Feature, Value, E>(
     invariant @has_only_read(read_feature, old self) and @has_same_requests_out(old self)
     invariant @remembers_all_of(old self) and (old self).sets_aside_no_more_than(self)
     invariant @keeps_requests_of(old self) and @revives_no_request_of(old self)
+    invariant @has_only_asked_about_ties(old self)
 
     match @lookup(item) {
       :needs(request) => @answer_with(request, read_feature)
@@ -93,6 +97,8 @@ fn CostlyMap.answer_with<Item, Feature, Value, E>(
   claim @is_set_aside(request.item) or (succeeds and @answers(request.item).size > request.stage)
   claim @remembers_all_of(old self) and @keeps_values_of(old self)
   claim @roster.unasked_count() == (old @roster).unasked_count()
+  claim every item: Item { @request_count(item) == (old self).request_count(item) }
+  claim @keeps_explanations_of(old self) by { explanations_last(old self, self) }
 
   found = read_feature(request.item, request.stage) catch failure {
     @set_aside(request)
