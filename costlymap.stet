@@ -89,6 +89,7 @@ pub type CostlyMap<Item: Key + Copy + Owned, Feature: Key + Copy + Owned, Value:
 
   // No value is lost on the way, even that of an unreadable item.
   claim every pub method except [insert, insert_with, remove] { @keeps_values_of(old self) }
+  claim every pub method except [insert, insert_with, remove] { @size == old @size }
 
   claim every pub method { @id == old @id and @stage_costs == old @stage_costs }
 
@@ -99,7 +100,7 @@ pub type CostlyMap<Item: Key + Copy + Owned, Feature: Key + Copy + Owned, Value:
 pub fn CostlyMap.new(stage_costs: [Cost], id: Int = 0) -> CostlyMap<Item, Feature, Value> {
   // With no stages, all items would be called equal without a look at any.
   require not stage_costs.is_empty()
-  claim result.stage_costs == stage_costs and result.id == id
+  claim result.stage_costs == stage_costs and result.id == id and result.size == 0
   claim every item: Item { result.has_forgotten(item) and not result.knows(item) }
 
   CostlyMap { id, stage_costs, prefixes: Prefixes.new(), roster: Roster.new(stage_costs.size) }
@@ -111,6 +112,7 @@ pub fn CostlyMap.new(stage_costs: [Cost], id: Int = 0) -> CostlyMap<Item, Featur
 pub fn CostlyMap.insert(edit self, item: Item, take value: Value) -> ignorable Value? {
   claim identical(@get(item), some(old value)) and @differs_only_at(item, old self)
   claim @has_requested(none, old self)
+  claim identical(result, (old self).get(item)) and @size == old @size + Int(result is none)
 
   var entry = @roster.remove(item) else Entry<Value> {}
   var previous: Value? = none
@@ -132,7 +134,11 @@ pub fn CostlyMap.get(self, item: Item) -> read Value? {
 }
 
 // Returns the stored items, in the order that they were inserted.
-pub fn CostlyMap.items(self) -> List<Item> { @stored_where(_ => true) }
+pub fn CostlyMap.items(self) -> List<Item> {
+  claim every item: Item { result.has(item) == (@get(item) is not none) }
+
+  @stored_where(_ => true)
+}
 
 // Forgets an item's answers, and withdraws any request for it. If it's stored, it keeps its value
 // and is compared afresh, even if it had been set aside.
@@ -148,6 +154,7 @@ pub fn CostlyMap.mark_changed(edit self, item: Item) {
 pub fn CostlyMap.remove(edit self, item: Item) -> ignorable Value? {
   claim @has_forgotten(item) and @differs_only_at(item, old self)
   claim not @knows(item) and @get(item) is none and identical(result, (old self).get(item))
+  claim @size == old @size - Int(result is not none)
 
   stored = try @forget(item)
   @size -= 1
@@ -258,6 +265,8 @@ pub fn CostlyMap.is_pending(self, request: Request<Item>) -> Bool {
 
 // Returns the requests that are out, oldest first, for a caller that has lost track of them.
 pub fn CostlyMap.pending_requests(self) -> List<Request<Item>> {
+  claim every request: Request<Item> { result.has(request) == @is_pending(request) }
+
   var requests = @roster.entries.filter_map((item, entry) => {
     :asked(ticket) = entry.status else return none
     some(Request { item, stage: entry.known().length, map_id: @id, ticket })
@@ -319,6 +328,10 @@ pub fn CostlyMap.is_set_aside(self, item: Item) -> Bool {
 
 // Returns the stored items that have been set aside, in the order that they were inserted.
 pub fn CostlyMap.unreadable_items(self) -> List<Item> {
+  claim every item: Item {
+    result.has(item) == (@get(item) is not none and @is_set_aside(item))
+  }
+
   @stored_where(entry => entry.status is :unreadable)
 }
 

@@ -69,6 +69,7 @@ pub fn CostlyMap.insert_with<Item, Feature, Value, E>(
   read_feature: fn(Item, Size) -> Feature? fails E,
 ) -> Verdict<Item> fails E | Unsettled {
   claim identical(@get(item), some(old value))
+  claim @size == old @size + Int((old self).get(item) is none)
   claim every other: Item {
     other == item or identical(@get(other), (old self).get(other))
   }
