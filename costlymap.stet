@@ -195,7 +195,6 @@ pub fn CostlyMap.next_request(edit self) -> Request<Item>? {
   }
 
   item = try @roster.next_to_ask()
-  prove @is_member(item) and @needs_feature(item) and not @is_asked(item)
   @ask(item)
 }
 

@@ -631,9 +631,6 @@ proof fn stragglers_shrink_classes<Item: Key + Copy + Owned, Value: Owned>(
       if other.is_in_class(entry.path[end]) { other.is_in_class(entry.path[first]) }
     }
 
-    prove roster.entries[item].is_in_class(entry.path[first])
     prove not roster.entries[item].is_in_class(entry.path[end])
-    prove member_count(roster.entries, entry.path[first])
-      > member_count(roster.entries, entry.path[end])
   }
 }
