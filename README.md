@@ -62,17 +62,24 @@ it with `stet build demo/main.stet -o tmp/demo`, and run `tmp/demo FOLDER`.
 | `get(item)`, `feature(item, stage)`, `items()`, `size`, `unreadable_items()`, `is_set_aside(item)`, `pending_requests()`, `is_pending(request)` | Say what the map holds, and ask for nothing. |
 
 - To work in parallel, take several requests and answer them in any order.
-- **If you have several maps, give each its own id,** as in `new([1, 20], id: 2)`, and they'll refuse
-  each other's requests. Maps with the same id may accept them, and keep a wrong feature. That goes
-  for any two that were given no id, and for a map and its copy.
+- **If you have several maps, give each its own id,** as in `new([1, 20], id: 2)`, and they'll
+  refuse each other's requests. Maps with the same id may accept them, and keep a wrong feature.
+  That goes for any two that were given no id, for a map and its copy, and for a new map that
+  replaces one whose requests are still out.
+- A closure that fails sets its item aside, even for a passing cause such as a timeout. If you catch
+  the failure and carry on, the results leave that item out until you call `mark_changed`.
 - The map can't see that an item has changed. Call `mark_changed`, even for an item that you've only
   looked up, since its answers are remembered too. They take memory until you `remove` it.
-- Items are only as equal as their features say. If the last is a hash, choose one that won't collide.
+- Items are only as equal as their features say. If the last is a hash, choose one that won't
+  collide.
+- The map keeps two copies of a feature, which the items that tie on it share. So give it a hash of
+  a large file, and not the contents.
 
-A call about one item takes time in proportion to the stages answered so far, however large the map
-is, apart from the list that `equals_of` returns. A million numbers with three stages took 1 to 3.5
-seconds to insert, group and remove, in at most 600 MB. A very long ladder is slower: 400 numbers
-that tied on up to 200 stages took 0.4 seconds.
+Making or answering a request takes the same time however large the map or the ladder is. A step of
+a lookup does a binary search for each stage at which other items branch off. Inserting, changing,
+removing or setting aside an item takes time in proportion to its answers. A million numbers with
+three stages took 2 to 4 seconds to insert, group and remove, in at most 600 MB. Two that tied on
+200,000 stages took a quarter of a second.
 
 ## What's proved
 Here the *others* are the stored items that haven't been set aside.
@@ -87,8 +94,10 @@ Here the *others* are the stored items that haven't been set aside.
   be equal nor known to differ.
 
 **Requests**
-- A feature is requested only for an item whose answers for all earlier stages match those of one of
-  the others, or of the item that's being looked up.
+- No call requests a feature unless its item ties with another on all earlier stages, and one of the
+  two is stored. For `next_request` and `lookup`, the tie is with one of the others, or between one
+  of those and the item that's being looked up.
+- `lookup` requests nothing once it knows of an equal item.
 - `next_request` returns none exactly when every stored, readable item that ties has a request out.
   `lookup` waits only if it needs the answer to a request that's out.
 - No feature is requested twice, unless its item was marked changed or removed in between.
@@ -98,7 +107,7 @@ Here the *others* are the stored items that haven't been set aside.
 
 **Unreadable items**
 - An item is set aside only by `set_aside`, or when a closure gives nothing for it. It keeps its
-  value, nothing is requested for its sake, and no call waits for it.
+  value, and no later call requests anything for its sake or waits for it.
 
 **Closures**
 - `settle`, `lookup_with` and `insert_with` come to an end. Each answer that they keep is what the
@@ -109,6 +118,10 @@ Here the *others* are the stored items that haven't been set aside.
 - Insert any items in a new map and settle it, and two of them are in one group exactly when both
   can be read at every stage and have the same features (proved.stet).
 
+**Contents**
+- `items`, `unreadable_items` and `pending_requests` list just what they should. `insert` and
+  `remove` return the item's old value, and `size` changes only as an item is added or removed.
+
 **Costs**
 - `spent` is the cost of just the features that were requested, for the items that the map knows
   now, each since its last change. `avoided` is that of the remaining stages of each readable item
@@ -116,19 +129,23 @@ Here the *others* are the stored items that haven't been set aside.
   and `costs_by`.
 
 ### Where the proofs stop
-- They're checked for Int items, with Int features and with the demo's. They're about calls that
-  return or fail, and not those that panic.
+- They're checked for Int items with Int features, for Text items whose features are lists of Text,
+  and for the calls that the demo makes. They're about calls that return or fail, and not those that
+  panic.
+- Your program doesn't have to prove them again. If a claim of your own relies on them, it does so
+  for your types, which takes a minute or more. slow/relying.sh tries that.
 - A call that takes a closure is proved for the closures in this project. For `settle`,
   `lookup_with` and `insert_with`, those include one that reads from any table of features and
-  failures. A closure whose result changes from call to call is only tested.
+  failures. What's said under Closures isn't proved for one that uses a port, as reading a file
+  does, or whose result changes from call to call.
 - They take your word for each feature, and for when an item has changed. They say nothing about
   giving a request to another map with the same id.
 
 ## What's only tested
 - That a closure is called just once for each request, and that its failure reaches the caller.
-- The order of the lists, that `equals_of` repeats no item, and that a lookup stops at the first
-  equal item that it knows of.
-- `size`, `items`, `unreadable_items`, `pending_requests` and the value that `insert` returns.
+- That a call with a closure makes only the requests that `next_request` or `lookup` would. For
+  example, it asks nothing for the sake of an item that it has just set aside.
+- The order of the lists, and that they repeat nothing, which is only proved for `groups`.
 - That no call panics, and the speed.
 
 The main test compares the map with a plain model, over random calls with many requests out at once,
