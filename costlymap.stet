@@ -67,6 +67,12 @@ pub type CostlyMap<Item: Key + Copy + Owned, Feature: Key + Copy + Owned, Value:
     prefix.length == 0 or @prefixes.holder_count(prefix) == @roster.holder_count(prefix)
   }
 
+  // These claims make exceptions for an item whose stamp has changed. The calls that can change one
+  // each say whose does, and when.
+  claim every pub method except [insert, insert_with, lookup, lookup_with, mark_changed, remove] {
+    @keeps_stamps_of(old self)
+  }
+
   // Only a change or a removal makes the map forget a request or an answer.
   claim every pub method except [mark_changed, remove] { @remembers_all_of(old self) }
 
@@ -85,7 +91,7 @@ pub type CostlyMap<Item: Key + Copy + Owned, Feature: Key + Copy + Owned, Value:
   claim every pub method except [set_aside, settle, lookup_with, insert_with] {
     @sets_aside_no_more_than(old self)
   }
-  claim every pub method except [mark_changed, remove] { (old self).sets_aside_no_more_than(self) }
+  claim every pub method except [mark_changed, remove] { @keeps_aside_all_of(old self) }
 
   // No value is lost on the way, even that of an unreadable item.
   claim every pub method except [insert, insert_with, remove] { @keeps_values_of(old self) }
@@ -109,11 +115,21 @@ pub fn CostlyMap.new(stage_costs: [Cost], id: Int = 0) -> CostlyMap<Item, Featur
 // Stores a value for an item, and returns the value that the same item had. Equal items each keep
 // their own value. If the item ties with another, its insertion pauses here, and `next_request`
 // says what it needs.
-pub fn CostlyMap.insert(edit self, item: Item, take value: Value) -> ignorable Value? {
+//
+// A `stamp` is any text that changes whenever the item does. Take it before you read the item. If
+// the item has another, or has none yet, it's marked changed. Giving none leaves its stamp alone.
+pub fn CostlyMap.insert(
+  edit self,
+  item: Item,
+  take value: Value,
+  stamp: Str? = none,
+) -> ignorable Value? {
+  claim @has_noted_stamp(item, stamp, old self)
   claim identical(@get(item), some(old value)) and @differs_only_at(item, old self)
   claim @has_requested(none, old self)
   claim identical(result, (old self).get(item)) and @size == old @size + Int(result is none)
 
+  @note_stamp(item, stamp)
   var entry = @roster.remove(item) else Entry<Value> {}
   var previous: Value? = none
   if edit entry.stored is some(stored) {
@@ -128,6 +144,14 @@ pub fn CostlyMap.insert(edit self, item: Item, take value: Value) -> ignorable V
   previous
 }
 
+// Every insertion and lookup begins with this.
+fn CostlyMap.note_stamp(edit self, item: Item, stamp: Str?) {
+  given = stamp else return
+  if @roster.entries.get(item) is some(entry) and entry.stamp == given { return }
+  stored = @forget(item)
+  @roster.add(item, Entry { stored, stamp: given })
+}
+
 // Returns the value that was stored for this very item. It needs no features.
 pub fn CostlyMap.get(self, item: Item) -> read Value? {
   (try (try @roster.entries.get(item)).stored).value
@@ -140,8 +164,8 @@ pub fn CostlyMap.items(self) -> List<Item> {
   @stored_where(_ => true)
 }
 
-// Forgets an item's answers, and withdraws any request for it. If it's stored, it keeps its value
-// and is compared afresh, even if it had been set aside.
+// Forgets an item's answers and its stamp, and withdraws any request for it. If it's stored, it
+// keeps its value and is compared afresh, even if it had been set aside.
 pub fn CostlyMap.mark_changed(edit self, item: Item) {
   claim @has_forgotten(item) and @differs_only_at(item, old self)
   claim @knows(item) == (@get(item) is not none)
@@ -202,8 +226,9 @@ pub fn CostlyMap.next_request(edit self) -> Request<Item>? {
 // again after each answer, until it's done. Any other calls may come in between.
 //
 // The item's answers are remembered even if it isn't stored, so inserting it later asks for none of
-// them again. Until then, other items aren't compared with it.
-pub fn CostlyMap.lookup(edit self, item: Item) -> Progress<Item> {
+// them again. Until then, other items aren't compared with it. The `stamp` is as for `insert`.
+pub fn CostlyMap.lookup(edit self, item: Item, stamp: Str? = none) -> Progress<Item> {
+  claim @has_noted_stamp(item, stamp, old self)
   claim if result is :done(verdict) { @is_right(verdict, item) }
   claim if result is :waiting { @must_wait_for(item) }
 
@@ -213,7 +238,7 @@ pub fn CostlyMap.lookup(edit self, item: Item) -> Progress<Item> {
   claim @has_requested(if result is :needs(request) { some(request) } else { none }, old self)
   claim every other: Item { @knows(other) == (other == item or (old self).knows(other)) }
   claim if result is :needs(request) { @has_just_made(request, old self) }
-  claim if result is :needs(_) and (old self).knows(item) {
+  claim if result is :needs(_) and (old self).knows(item) and not @is_restamped(item, old self) {
     @roster.unasked_count() < (old @roster).unasked_count()
   }
 
@@ -225,6 +250,7 @@ pub fn CostlyMap.lookup(edit self, item: Item) -> Progress<Item> {
     }
   }
 
+  @note_stamp(item, stamp)
   if not @roster.entries.has(item) { @roster.add(item, Entry {}) }
 
   if @is_set_aside(item) { return :done(:unreadable) }
@@ -691,6 +717,58 @@ pub spec fn cost_between<Item: Key + Copy + Owned>(
   range_list(first, end).sum(stage => cost_of(item, stage))
 }
 
+pub spec fn CostlyMap.stamp(self, item: Item) -> Text? { (try @roster.entries.get(item)).stamp }
+
+// Whether an item's stamp has changed. If so, it started afresh, and nothing that it had before
+// counts.
+pub spec fn CostlyMap.is_restamped(
+  self,
+  item: Item,
+  earlier: CostlyMap<Item, Feature, Value>,
+) -> Bool {
+  @stamp(item) != earlier.stamp(item)
+}
+
+pub spec fn CostlyMap.keeps_stamps_of(self, earlier: CostlyMap<Item, Feature, Value>) -> Bool {
+  every item: Item { not @is_restamped(item, earlier) }
+}
+
+// The item has the stamp that it was given, or else the one that it had. No other's has changed.
+pub spec fn CostlyMap.has_noted_stamp(
+  self,
+  item: Item,
+  stamp: Str?,
+  earlier: CostlyMap<Item, Feature, Value>,
+) -> Bool {
+  (if stamp is some(given) { @stamp(item) == given } else { not @is_restamped(item, earlier) })
+    and every other: Item { other == item or not @is_restamped(other, earlier) }
+}
+
+// How many answers an item had to begin with, once any new stamp had been noted.
+pub spec fn CostlyMap.answers_at_start(
+  self,
+  item: Item,
+  earlier: CostlyMap<Item, Feature, Value>,
+) -> Int {
+  if @is_restamped(item, earlier) { 0 } else { earlier.answers(item).size }
+}
+
+pub spec fn CostlyMap.requests_at_start(
+  self,
+  item: Item,
+  earlier: CostlyMap<Item, Feature, Value>,
+) -> Int {
+  if @is_restamped(item, earlier) { 0 } else { earlier.request_count(item) }
+}
+
+pub spec fn CostlyMap.was_aside_at_start(
+  self,
+  item: Item,
+  earlier: CostlyMap<Item, Feature, Value>,
+) -> Bool {
+  earlier.is_set_aside(item) and not @is_restamped(item, earlier)
+}
+
 // The request is for the first of its item's stages that hadn't been requested, and now that has.
 pub spec fn CostlyMap.has_just_made(
   self,
@@ -699,7 +777,7 @@ pub spec fn CostlyMap.has_just_made(
 ) -> Bool {
   @is_pending(request)
     and earlier.next_ticket <= request.ticket < @next_ticket
-    and earlier.request_count(request.item) == request.stage
+    and @requests_at_start(request.item, earlier) == request.stage
     and @request_count(request.item) == request.stage + 1
 }
 
@@ -710,9 +788,10 @@ pub spec fn CostlyMap.has_requested(
   earlier: CostlyMap<Item, Feature, Value>,
 ) -> Bool {
   every item: Item {
-    @answers(item) == earlier.answers(item)
+    (@is_restamped(item, earlier) or @answers(item) == earlier.answers(item))
+      and @answers(item).size == @answers_at_start(item, earlier)
       and @request_count(item)
-        == earlier.request_count(item) + Int(request is some(made) and made.item == item)
+        == @requests_at_start(item, earlier) + Int(request is some(made) and made.item == item)
   }
 }
 
@@ -723,9 +802,9 @@ pub spec fn CostlyMap.has_only_asked_about_ties(
   earlier: CostlyMap<Item, Feature, Value>,
 ) -> Bool {
   every item: Item {
-    if @request_count(item) > earlier.request_count(item) {
+    if @request_count(item) > @requests_at_start(item, earlier) {
       any other: Item {
-        @explains_request(item, other) and not earlier.is_set_aside(other)
+        @explains_request(item, other) and not @was_aside_at_start(other, earlier)
       }
     }
   }
@@ -741,10 +820,16 @@ pub spec fn CostlyMap.explains_request(self, item: Item, other: Item) -> Bool {
 
 pub spec fn CostlyMap.sets_aside_no_more_than(
   self,
-  other: CostlyMap<Item, Feature, Value>,
+  earlier: CostlyMap<Item, Feature, Value>,
 ) -> Bool {
   every item: Item {
-    if @is_set_aside(item) { other.is_set_aside(item) }
+    if @is_set_aside(item) { @was_aside_at_start(item, earlier) }
+  }
+}
+
+pub spec fn CostlyMap.keeps_aside_all_of(self, earlier: CostlyMap<Item, Feature, Value>) -> Bool {
+  every item: Item {
+    if @was_aside_at_start(item, earlier) { @is_set_aside(item) }
   }
 }
 
@@ -754,8 +839,8 @@ pub spec fn CostlyMap.keeps_values_of(self, earlier: CostlyMap<Item, Feature, Va
 
 pub spec fn CostlyMap.remembers_all_of(self, earlier: CostlyMap<Item, Feature, Value>) -> Bool {
   every item: Item {
-    @request_count(item) >= earlier.request_count(item)
-      and earlier.answers(item).is_prefix_of(@answers(item))
+    @request_count(item) >= @requests_at_start(item, earlier)
+      and (@is_restamped(item, earlier) or earlier.answers(item).is_prefix_of(@answers(item)))
   }
 }
 
@@ -770,16 +855,19 @@ pub spec fn CostlyMap.revives_no_request_of(
 
 pub spec fn CostlyMap.keeps_requests_of(self, earlier: CostlyMap<Item, Feature, Value>) -> Bool {
   every request: Request<Item> {
-    if earlier.is_pending(request) { @is_pending(request) }
+    if earlier.is_pending(request) {
+      @is_pending(request) == not @is_restamped(request.item, earlier)
+    }
   }
 }
 
 pub spec fn CostlyMap.has_forgotten(self, item: Item) -> Bool {
   @request_count(item) == 0
+    and @stamp(item) is none
     and every request: Request<Item> { request.item != item or not @is_pending(request) }
 }
 
-// Every other item has the value, the answers and the pending request that it had.
+// Every other item has the value, the stamp, the answers and the pending request that it had.
 pub spec fn CostlyMap.differs_only_at(
   self,
   item: Item,

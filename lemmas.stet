@@ -199,7 +199,7 @@ proof fn requests_stay_explained<Item: Key + Copy + Owned, Feature: Key + Copy +
   middle: CostlyMap<Item, Feature, Value>,
   last: CostlyMap<Item, Feature, Value>,
 ) {
-  require middle.has_only_asked_about_ties(first) and first.sets_aside_no_more_than(middle)
+  require middle.has_only_asked_about_ties(first) and middle.keeps_aside_all_of(first)
   require last.has_only_asked_about_ties(middle)
   require last.remembers_all_of(middle) and last.keeps_values_of(middle)
   require every item: Item { not middle.knows(item) or last.knows(item) }

@@ -18,9 +18,9 @@ pub fn CostlyMap.settle<Item, Feature, Value, E>(
   loop {
     decreases @roster.unasked_count()
     invariant @has_only_read(read_feature, old self) and @has_same_requests_out(old self)
-    invariant @remembers_all_of(old self) and (old self).sets_aside_no_more_than(self)
+    invariant @remembers_all_of(old self) and @keeps_aside_all_of(old self)
     invariant @keeps_requests_of(old self) and @revives_no_request_of(old self)
-    invariant @has_only_asked_about_ties(old self)
+    invariant @has_only_asked_about_ties(old self) and @keeps_stamps_of(old self)
 
     spec before = self
     request = @next_request() else break
@@ -36,7 +36,9 @@ pub fn CostlyMap.lookup_with<Item, Feature, Value, E>(
   edit self,
   item: Item,
   read_feature: fn(Item, Size) -> Feature? fails E,
+  stamp: Str? = none,
 ) -> Verdict<Item> fails E | Unsettled {
+  claim @has_noted_stamp(item, stamp, old self)
   claim @has_only_read(read_feature, old self) and @has_same_requests_out(old self)
   claim if succeeds {
     @is_right(result, item)
@@ -46,12 +48,13 @@ pub fn CostlyMap.lookup_with<Item, Feature, Value, E>(
 
   claim terminates
 
+  @note_stamp(item, stamp)
   loop {
     decreases (Int(not @knows(item)), @roster.unasked_count())
     invariant @has_only_read(read_feature, old self) and @has_same_requests_out(old self)
-    invariant @remembers_all_of(old self) and (old self).sets_aside_no_more_than(self)
+    invariant @remembers_all_of(old self) and @keeps_aside_all_of(old self)
     invariant @keeps_requests_of(old self) and @revives_no_request_of(old self)
-    invariant @has_only_asked_about_ties(old self)
+    invariant @has_only_asked_about_ties(old self) and @has_noted_stamp(item, stamp, old self)
 
     match @lookup(item) {
       :needs(request) => @answer_with(request, read_feature)
@@ -67,7 +70,9 @@ pub fn CostlyMap.insert_with<Item, Feature, Value, E>(
   item: Item,
   take value: Value,
   read_feature: fn(Item, Size) -> Feature? fails E,
+  stamp: Str? = none,
 ) -> Verdict<Item> fails E | Unsettled {
+  claim @has_noted_stamp(item, stamp, old self)
   claim identical(@get(item), some(old value))
   claim @size == old @size + Int((old self).get(item) is none)
   claim every other: Item {
@@ -83,7 +88,7 @@ pub fn CostlyMap.insert_with<Item, Feature, Value, E>(
 
   claim terminates
 
-  _ = @insert(item, value)
+  _ = @insert(item, value, stamp)
   @lookup_with(item, read_feature)
 }
 
@@ -123,13 +128,13 @@ pub spec fn CostlyMap.has_only_read<Item, Feature, Value, E>(
 ) -> Bool {
   (every item: Item {
     every stage: Size {
-      if earlier.answers(item).size <= stage < @answers(item).size {
+      if @answers_at_start(item, earlier) <= stage < @answers(item).size {
         read_feature(item, stage) returns some(feature) and feature == @answers(item)[stage]
       }
     }
   })
     and every item: Item {
-      if @is_set_aside(item) and not earlier.is_set_aside(item) {
+      if @is_set_aside(item) and not @was_aside_at_start(item, earlier) {
         not (read_feature(item, @answers(item).size) returns some(_))
       }
     }
@@ -143,5 +148,7 @@ pub spec fn CostlyMap.has_same_requests_out(
   self,
   earlier: CostlyMap<Item, Feature, Value>,
 ) -> Bool {
-  every item: Item { @is_asked(item) == earlier.is_asked(item) }
+  every item: Item {
+    @is_asked(item) == (earlier.is_asked(item) and not @is_restamped(item, earlier))
+  }
 }

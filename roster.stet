@@ -17,6 +17,7 @@ pub data Entry<Value: Owned> {
   path: List<Prefix> = [prefixes.empty],  // `path[n]` stands for the item's first n answers.
   status: Status = :idle,
   stored: Stored<Value>? = none,  // This is none until the item is inserted.
+  stamp: Text? = none,
 }
 
 // Returns the prefix that stands for all of the item's answers.
@@ -179,6 +180,7 @@ internal fn Roster.note_answer(edit self, item: Item, known: Prefix) {
     and entry.path == (old @entries)[item].path + [known]
     and entry.status is :idle
     and identical(entry.stored, (old @entries)[item].stored)
+    and entry.stamp == (old @entries)[item].stamp
   claim @unasked_count() == (old self).unasked_count()
   claim @differs_only_at(item, old self)
   claim every prefix: Prefix {

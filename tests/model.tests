@@ -8,10 +8,14 @@ const few_items = 6
 
 type Item = Int where 0 <= it < few_items
 type Feature = Int where 0 <= it <= 1
+type Stamp = first | second
+
+fn text_of(stamp: Stamp?) -> Text? { "{try stamp}" }
 
 // What the caller has told the map about one item, since its last change.
 data Told {
   value: Int? = none,
+  stamp: Stamp? = none,
   was_looked_up: Bool = false,
   answers: List<Int> = [],
   request_count: Size = 0,
@@ -162,36 +166,47 @@ fn Reader.read_for(edit self, sought: Int, edit model: Model, item: Int, stage: 
 
 // A u8 picks a request, counting back from the newest.
 type Step =
-  | insert(Item, Int)
-  | lookup(Item)
+  | insert(Item, Int, Stamp?)
+  | lookup(Item, Stamp?)
   | mark_changed(Item)
   | remove(Item)
   | next_request
   | answer(u8, Feature)
   | set_aside(u8)
   | settle(List<Reading>)
-  | lookup_with(Item, List<Reading>)
-  | insert_with(Item, Int, List<Reading>)
+  | lookup_with(Item, List<Reading>, Stamp?)
+  | insert_with(Item, Int, List<Reading>, Stamp?)
 
 fn World.take_step(edit self, step: Step) {
   match step {
-    :insert(item, value) => @insert(item, value)
-    :lookup(item) => @lookup(item)
+    :insert(item, value, stamp) => @insert(item, value, stamp)
+    :lookup(item, stamp) => @lookup(item, stamp)
     :mark_changed(item) => @mark_changed(item)
     :remove(item) => @remove(item)
     :next_request => @next_request()
     :answer(back, feature) => if back < @issued.size { @reply(@issued.size - 1 - back, feature) }
     :set_aside(back) => if back < @issued.size { @reply(@issued.size - 1 - back, none) }
     :settle(readings) => @settle(Reader { readings })
-    :lookup_with(item, readings) => @lookup_with(item, none, Reader { readings })
-    :insert_with(item, value, readings) => @lookup_with(item, value, Reader { readings })
+    :lookup_with(item, readings, stamp) => @lookup_with(item, none, Reader { readings }, stamp)
+    :insert_with(item, value, readings, stamp) => {
+      @lookup_with(item, value, Reader { readings }, stamp)
+    }
   }
 
   @compare()
 }
 
-fn World.insert(edit self, item: Int, value: Int) {
-  expect @map.insert(item, value) == @model.told[item].value
+// What it means for an item to come with a stamp, or without one.
+fn World.come(edit self, item: Int, stamp: Stamp?) {
+  if stamp is not none and stamp != @model.told[item].stamp {
+    @start_over(item, @model.told[item].value)
+    @model.told[item].stamp = stamp
+  }
+}
+
+fn World.insert(edit self, item: Int, value: Int, stamp: Stamp? = none) {
+  expect @map.insert(item, value, text_of(stamp)) == @model.told[item].value
+  @come(item, stamp)
   @model.insert(item, value)
 }
 
@@ -227,9 +242,10 @@ fn World.next_request(edit self) {
   }
 }
 
-fn World.lookup(edit self, item: Int) {
+fn World.lookup(edit self, item: Int, stamp: Stamp? = none) {
+  @come(item, stamp)
   @model.told[item].was_looked_up = true
-  match @map.lookup(item) {
+  match @map.lookup(item, text_of(stamp)) {
     :done(verdict) => expect @model.verdicts(item).has(verdict)
     :needs(request) => {
       expect @model.askable_for(item).has(request.item)
@@ -252,7 +268,8 @@ fn World.settle(edit self, take reader: Reader) {
 }
 
 // Calls `insert_with` if there's a value, and otherwise `lookup_with`.
-fn World.lookup_with(edit self, item: Int, value: Int?, take reader: Reader) {
+fn World.lookup_with(edit self, item: Int, value: Int?, take reader: Reader, stamp: Stamp?) {
+  @come(item, stamp)
   @model.told[item].was_looked_up = true
   verdict = {
     if value is some(given) {
@@ -261,9 +278,14 @@ fn World.lookup_with(edit self, item: Int, value: Int?, take reader: Reader) {
         item,
         given,
         (other, stage) => reader.read_for(item, edit @model, other, stage),
+        text_of(stamp),
       )
     } else {
-      @map.lookup_with(item, (other, stage) => reader.read_for(item, edit @model, other, stage))
+      @map.lookup_with(
+        item,
+        (other, stage) => reader.read_for(item, edit @model, other, stage),
+        text_of(stamp),
+      )
     }
   } catch failure {
     match failure {
@@ -346,6 +368,16 @@ fn mostly_zero(edit rng: random.Rng) -> Feature {
   if rng.below(5) > 0 { 0 } else { 1 }
 }
 
+// Only the first half of the items get stamps, and those seldom change.
+fn steady_stamp(edit rng: random.Rng, item: Int) -> Stamp? {
+  if item >= few_items / 2 { return none }
+  match rng.below(12) {
+    0 => :second
+    1 | 2 => none
+    else => :first
+  }
+}
+
 // Most steps move the work on and most answers tie, so that items get to the last stage.
 fn busy_step(edit rng: random.Rng) -> Step {
   item = rng.below(few_items)
@@ -353,8 +385,8 @@ fn busy_step(edit rng: random.Rng) -> Step {
     0 => :remove(item)
     1 => :mark_changed(item)
     2 => :set_aside(u8(rng.below(4)))
-    3..=6 => :insert(item, rng.below(100))
-    7..=13 => :lookup(item)
+    3..=6 => :insert(item, rng.below(100), steady_stamp(edit rng, item))
+    7..=13 => :lookup(item, steady_stamp(edit rng, item))
     14..=20 => :next_request
     21..=24 => :answer(u8(rng.below(20)), 0)
     else => :answer(u8(rng.below(3)), mostly_zero(edit rng))
@@ -381,8 +413,9 @@ fn busy_step_with_closures(edit rng: random.Rng) -> Step {
   item = rng.below(few_items)
   match rng.below(16) {
     0 => :settle(busy_readings(edit rng))
-    1 | 2 => :lookup_with(item, busy_readings(edit rng))
-    3 | 4 => :insert_with(item, rng.below(100), busy_readings(edit rng))
+    1 | 2 => :lookup_with(item, busy_readings(edit rng), steady_stamp(edit rng, item))
+    3 | 4 =>
+      :insert_with(item, rng.below(100), busy_readings(edit rng), steady_stamp(edit rng, item))
     5 | 6 => :mark_changed(item)
     7 => :remove(item)
     else => busy_step(edit rng)
