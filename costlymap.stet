@@ -7,9 +7,11 @@
 
 pub module
 
-part readers, lemmas
+part readers, saving, lemmas
 
+import bytes { Anywhere, Bytes }
 import ./prefixes { Prefix, Prefixes }
+import ./records
 import ./roster { Entry, Roster, Stored }
 
 // What one feature costs to work out, in any unit that the caller likes.
@@ -55,12 +57,16 @@ pub type CostlyMap<Item: Key + Copy + Owned, Feature: Key + Copy + Owned, Value:
   stage_costs: List<Cost>,
   prefixes: Prefixes<Feature>,
   roster: Roster<Item, Value>,
+  saved: Map<Item, Saved<Feature>> = Map(),  // A record's items, each until it comes.
   next_ticket: Size = 0,
   next_arrival: Size = 0,
 }
   claim @roster.stage_count == @stage_costs.size
   claim every _, entry in @roster.entries { @prefixes.is_path(entry.path) }
   claim every _, entry in @roster.entries { @prefixes.is_chain(entry.path) }
+  claim every item, saved in @saved {
+    saved.answers.size <= @stage_costs.size and not @roster.entries.has(item)
+  }
 
   // A feature is kept for just as long as some item has it as an answer.
   claim every prefix: Prefix {
@@ -144,12 +150,19 @@ pub fn CostlyMap.insert(
   previous
 }
 
-// Every insertion and lookup begins with this.
+// Every insertion and lookup begins with this. It's an item's one chance to take its saved answers.
 fn CostlyMap.note_stamp(edit self, item: Item, stamp: Str?) {
+  found = @saved.swap_remove(item)
   given = stamp else return
   if @roster.entries.get(item) is some(entry) and entry.stamp == given { return }
-  stored = @forget(item)
-  @roster.add(item, Entry { stored, stamp: given })
+
+  var entry = Entry { stored: @forget(item), stamp: given }
+  if take found is some(saved) and saved.stamp == given {
+    entry.reused_count = saved.answers.size
+    for feature in take saved.answers { entry.path.push(@prefixes.extend(entry.known(), feature)) }
+  }
+
+  @roster.add(item, entry)
 }
 
 // Returns the value that was stored for this very item. It needs no features.
@@ -186,6 +199,7 @@ pub fn CostlyMap.remove(edit self, item: Item) -> ignorable Value? {
 }
 
 fn CostlyMap.forget(edit self, item: Item) -> Stored<Value>? {
+  @saved.swap_remove(item)
   entry = try @roster.remove(item)
   spec before = @prefixes
   for at in 1..entry.path.size {
@@ -534,6 +548,8 @@ fn CostlyMap.arrival(self, item: Item) -> Size {
 
 // The claims above are written in terms of these definitions.
 
+pub type Saved<Feature> = records.Saved<Feature>
+
 pub spec fn CostlyMap.stage_count(self) -> Int { @stage_costs.size }
 
 // The features that the caller has given for an item since its last change, in stage order.
@@ -652,7 +668,8 @@ pub spec fn CostlyMap.has_asked_all_it_can(self) -> Bool {
   }
 }
 
-// How many of an item's stages have been requested since its last change.
+// How many of an item's stages have been requested since its last change, by this map or by one
+// whose answers it reused.
 pub spec fn CostlyMap.request_count(self, item: Item) -> Int {
   @answers(item).size
     + (if @roster.entries.get(item) is some(entry) and entry.status is not :idle { 1 } else { 0 })
@@ -719,6 +736,14 @@ pub spec fn cost_between<Item: Key + Copy + Owned>(
 
 pub spec fn CostlyMap.stamp(self, item: Item) -> Text? { (try @roster.entries.get(item)).stamp }
 
+// What the record that the map started from has for an item, until that comes or is forgotten.
+pub spec fn CostlyMap.saved_for(self, item: Item) -> Saved<Feature>? { @saved.get(item) }
+
+// How many of an item's first answers it took from a record.
+pub spec fn CostlyMap.reused_count(self, item: Item) -> Int {
+  @roster.entries.get(item)?.reused_count else 0
+}
+
 // Whether an item's stamp has changed. If so, it started afresh, and nothing that it had before
 // counts.
 pub spec fn CostlyMap.is_restamped(
@@ -750,7 +775,7 @@ pub spec fn CostlyMap.answers_at_start(
   item: Item,
   earlier: CostlyMap<Item, Feature, Value>,
 ) -> Int {
-  if @is_restamped(item, earlier) { 0 } else { earlier.answers(item).size }
+  if @is_restamped(item, earlier) { @reused_count(item) } else { earlier.answers(item).size }
 }
 
 pub spec fn CostlyMap.requests_at_start(
@@ -758,7 +783,7 @@ pub spec fn CostlyMap.requests_at_start(
   item: Item,
   earlier: CostlyMap<Item, Feature, Value>,
 ) -> Int {
-  if @is_restamped(item, earlier) { 0 } else { earlier.request_count(item) }
+  if @is_restamped(item, earlier) { @reused_count(item) } else { earlier.request_count(item) }
 }
 
 pub spec fn CostlyMap.was_aside_at_start(
@@ -864,6 +889,7 @@ pub spec fn CostlyMap.keeps_requests_of(self, earlier: CostlyMap<Item, Feature, 
 pub spec fn CostlyMap.has_forgotten(self, item: Item) -> Bool {
   @request_count(item) == 0
     and @stamp(item) is none
+    and @saved_for(item) is none
     and every request: Request<Item> { request.item != item or not @is_pending(request) }
 }
 

@@ -324,6 +324,7 @@ test "a value needn't be one that can be copied" {
   expect map.insert("cat", Token { number: 1 }) is none
   expect map.insert("cat", Token { number: 2 })?.number == 1
   map.mark_changed("cat")
+  expect CostlyMap<Text, u8, Token>.from_record([1], "", map.save("")).size == 0
   expect map.get("cat")?.number == 2 and map.remove("cat")?.number == 2
 }
 

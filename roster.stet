@@ -18,12 +18,14 @@ pub data Entry<Value: Owned> {
   status: Status = :idle,
   stored: Stored<Value>? = none,  // This is none until the item is inserted.
   stamp: Text? = none,
+  reused_count: Size = 0,  // This many of the first answers came from a record.
 }
 
 // Returns the prefix that stands for all of the item's answers.
 pub fn Entry.known(self) -> Prefix { @path[@path.size - 1] }
 
-// Returns how many of the item's stages have been requested, which are always its first ones.
+// Returns how many of the item's stages have been requested, which are always its first ones. That
+// includes those that an earlier map requested, if their answers were reused.
 pub fn Entry.request_count(self) -> Size {
   @known().length + if @status is :idle { 0 } else { 1 }
 }
@@ -181,6 +183,7 @@ internal fn Roster.note_answer(edit self, item: Item, known: Prefix) {
     and entry.status is :idle
     and identical(entry.stored, (old @entries)[item].stored)
     and entry.stamp == (old @entries)[item].stamp
+    and entry.reused_count == (old @entries)[item].reused_count
   claim @unasked_count() == (old self).unasked_count()
   claim @differs_only_at(item, old self)
   claim every prefix: Prefix {
@@ -415,6 +418,7 @@ fn Roster.other_idle(self, item: Item, prefix: Prefix) -> Item? {
 
 pub spec fn Entry.fits(self, stage_count: Int) -> Bool {
   1 <= @path.size <= stage_count + (if @status is :idle { 1 } else { 0 })
+    and @reused_count < @path.size
     and every length, prefix in @path { prefix.length == length }
 }
 
