@@ -1,5 +1,11 @@
-// The bytes in which a map's answers are kept from one run to the next: a CRC-64 of all that
-// follows it, and then an Envelope.
+// The bytes in which a map's answers are kept from one run to the next.
+//
+// A record is a CRC-64 of the rest, and then a run of values in Stet's binary format: the format's
+// name, the label, the number of stages and the number of items. Then come each item, its stamp,
+// the number of its answers, and those.
+//
+// They're written one by one because `stet add` refuses a package whose generic code writes them
+// inside a record or a tuple. It can't prove std's guards there.
 import bytes { Anywhere, Bytes }
 import crc
 
@@ -19,35 +25,37 @@ pub Refusal is Shown {
   }
 }
 
-// The Contents are still bytes here, since another label may mean other types of items or features.
-data Envelope is Bytes { label: Text, stage_count: Size, contents: List<u8> } where stage_count > 0
-
-data Contents<Item: Key + Copy + Owned, Feature: Key + Copy + Owned> {
-  items: Map<Item, Saved<Feature>>,
-}
-
-Contents<Item: Bytes<For>, Feature: Bytes<For>> is Bytes { is_saved = true }
-
+const format_name = "costlymap 1"
 const checksum_size = 8
 
 pub fn encode<Item: Key + Copy + Owned + Bytes<Anywhere>, Feature: Key + Copy + Owned + Bytes<Anywhere>>(
   label: Str,
   stage_count: Size,
-  take items: Map<Item, Saved<Feature>>,
+  items: Map<Item, Saved<Feature>>,
 ) -> List<u8> {
-  require stage_count > 0
+  var record = List.filled(checksum_size, u8(0))
+  bytes.encode_to<Str>(format_name, edit record)
+  bytes.encode_to(label, edit record)
+  bytes.encode_to(stage_count, edit record)
+  bytes.encode_to(items.size, edit record)
+  for item, saved in items {
+    bytes.encode_to(item, edit record)
+    bytes.encode_to(saved.stamp, edit record)
+    bytes.encode_to(saved.answers.size, edit record)
+    for feature in saved.answers { bytes.encode_to(feature, edit record) }
+  }
 
-  contents = Contents { items }
-  envelope = Envelope { label, stage_count, contents: bytes.encode(contents) }
+  checksum = crc.crc64(0, record[checksum_size..])
+  for at, byte in checksum.le_bytes() { record[at] = byte }
 
   // A type that leaves part of itself out would hand one item's answers to another, or make unequal
   // features equal.
-  if bytes.try_decode<Contents<Item, Feature>>(envelope.contents) != contents {
+  is_faithful = (decode<Item, Feature>(label, stage_count, record) == items) catch _ { false }
+  if not is_faithful {
     panic("an item or a feature doesn't read back from its bytes as it was")
   }
 
-  body = bytes.encode(envelope)
-  concat([crc.crc64(0, body).le_bytes(), body])
+  record
 }
 
 pub fn decode<Item: Key + Copy + Owned + Bytes<Anywhere>, Feature: Key + Copy + Owned + Bytes<Anywhere>>(
@@ -56,14 +64,29 @@ pub fn decode<Item: Key + Copy + Owned + Bytes<Anywhere>, Feature: Key + Copy + 
   record: [u8],
 ) -> Map<Item, Saved<Feature>> fails Refusal {
   checksum = record.le64(0) else fail :damaged
-  body = record[checksum_size..]
-  if crc.crc64(0, body) != checksum { fail :damaged }
+  if crc.crc64(0, record[checksum_size..]) != checksum { fail :damaged }
 
-  envelope = bytes.try_decode<Envelope>(body) else fail :damaged
-  if envelope.label != label { fail :other_label(envelope.label) }
-  if envelope.stage_count != stage_count { fail :other_stage_count(envelope.stage_count) }
+  var at = checksum_size
+  if next<Text>(record, edit at) != format_name { fail :damaged }
+  (its_label, its_stage_count) = (next<Text>(record, edit at), next<Size>(record, edit at))
+  if its_stage_count == 0 { fail :damaged }
+  if its_label != label { fail :other_label(its_label) }
+  if its_stage_count != stage_count { fail :other_stage_count(its_stage_count) }
 
-  contents = bytes.try_decode<Contents<Item, Feature>>(envelope.contents) else fail :damaged
-  if contents.items.any((_, saved) => saved.answers.size > stage_count) { fail :damaged }
-  contents.items
+  var items = Map<Item, Saved<Feature>>()
+  for _ in 0..next<Size>(record, edit at) {
+    item = next<Item>(record, edit at)
+    var saved = Saved<Feature> { stamp: next<Text>(record, edit at), answers: [] }
+    answer_count = next<Size>(record, edit at)
+    if answer_count > stage_count or items.has(item) { fail :damaged }
+    for _ in 0..answer_count { saved.answers.push(next<Feature>(record, edit at)) }
+    items[item] = saved
+  }
+
+  if at != record.size { fail :damaged }
+  items
+}
+
+fn next<T: Owned + Bytes<Anywhere>>(record: [u8], edit at: Int) -> T fails Refusal {
+  bytes.try_decode_at<T>(record, edit at) else fail :damaged
 }

@@ -16,8 +16,12 @@ fn read(record: [u8]) -> Items { decode<Text, Int>("v1", 3, record) }
 // Gives any bytes the right checksum, so that they get past it.
 fn sealed(body: [u8]) -> List<u8> { concat([crc.crc64(0, body).le_bytes(), body]) }
 
+fn heading(stage_count: Size) -> List<u8> {
+  concat([bytes.encode<Str>(format_name), bytes.encode<Str>("v1"), bytes.encode(stage_count)])
+}
+
 fn sealed_contents(contents: [u8], stage_count: Size = 3) -> List<u8> {
-  sealed(bytes.encode(Envelope { label: "v1", stage_count, contents }))
+  sealed(concat([heading(stage_count), contents]))
 }
 
 test "a record reads back as it was written" (label: Text, items: Map<Text, Saved<List<u8>>>) {
@@ -27,8 +31,7 @@ test "a record reads back as it was written" (label: Text, items: Map<Text, Save
 }
 
 test "the first release's records still open" {
-  hex = "ab3fb7801077737783ed82e9986ae1581e81f60964416182c60d6c284131ed030500d4fe0700"
-    + "416282c60d6c28404003427631"
+  hex = "ec50103352900cf74b636f73746c796d617020314276310302416141310305392b010741624000"
   expect read(codec.from_hex(hex) else panic("not hex")) == sample()
 }
 
@@ -46,14 +49,20 @@ test "a record of other types is refused for its label, or else as damaged" {
 test "other bytes are no record" (noise: List<u8>) {
   expect read(noise) fails :damaged
   expect read(sealed(noise)) fails :damaged
-  expect read(sealed_contents(noise)) fails :damaged
+  if noise != [0] { expect read(sealed_contents(noise)) fails :damaged }  // That's no items.
 }
 
-test "a record with more answers than stages, or with an item twice, is damaged" {
-  contents = bytes.encode(Contents { items: sample() })
+test "a record that no map could have saved is damaged, even if its checksum is right" {
+  contents = encode("v1", 3, sample())[checksum_size + heading(3).size..]
   expect read(sealed_contents(contents)) == sample()
   expect decode<Text, Int>("v1", 2, sealed_contents(contents, 2)) fails :damaged
   expect read(sealed_contents(contents.replace("Ab", "Aa"))) fails :damaged  // A starts a text.
+  expect decode<Text, Int>("v1", 0, sealed_contents([0], 0)) fails :damaged
+  expect read(sealed_contents(bytes.encode(Size.max_items()))) fails :damaged
+  expect read(sealed_contents(concat([contents, [0]]))) fails :damaged
+  for size in 0..contents.size {
+    expect read(sealed_contents(contents[..size])) fails :damaged
+  }
 }
 
 test "no change to one byte causes a panic, even if the checksum is mended" {
