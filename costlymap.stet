@@ -40,6 +40,7 @@ pub data Costs {
   spent: i128 = 0,       // These features were requested, whether or not they could be read.
   avoided: i128 = 0,     // These weren't, and their items have been told apart without them.
   unresolved: i128 = 0,  // These weren't, but their items are unreadable or may still tie.
+  reused: i128 = 0,      // These came from a record, and count in none of the other totals.
 }
 
 // The result depends on features that the map doesn't have yet.
@@ -479,7 +480,7 @@ pub fn CostlyMap.costs(self) -> Costs {
   claim @adds_up_by_stage(result, @known_items())
 
   // Nothing is counted twice, or left out.
-  claim result.spent + result.avoided + result.unresolved
+  claim result.spent + result.reused + result.avoided + result.unresolved
     == @known_items().size * @stage_costs.sum()
 
   proof counts_each_stage_once(self, @known_items())
@@ -505,9 +506,11 @@ pub fn CostlyMap.costs_by(self, cost_of: fn(Item, Size) -> Cost) -> Costs {
     prove entry.request_count() == @request_count(item)
 
     spec before = costs
+    spec reused = @reused_count(item)
     spec asked = @request_count(item)
     for stage in 0..@roster.stage_count {
-      invariant costs.spent == before.spent + cost_between(item, 0, min(stage, asked), cost_of)
+      invariant costs.reused == before.reused + cost_between(item, 0, min(stage, reused), cost_of)
+      invariant costs.spent == before.spent + cost_between(item, reused, min(stage, asked), cost_of)
       invariant costs.avoided
         == before.avoided
           + (if is_resolved { cost_between(item, asked, stage, cost_of) } else { 0 })
@@ -516,7 +519,9 @@ pub fn CostlyMap.costs_by(self, cost_of: fn(Item, Size) -> Cost) -> Costs {
           + (if is_resolved { 0 } else { cost_between(item, asked, stage, cost_of) })
 
       cost = cost_of(item, stage)
-      if stage < entry.request_count() {
+      if stage < entry.reused_count {
+        costs.reused += cost
+      } else if stage < entry.request_count() {
         costs.spent += cost
       } else if is_resolved {
         costs.avoided += cost
@@ -692,7 +697,9 @@ pub spec fn CostlyMap.adds_up(
   items: [Item],
   cost_of: fn(Item, Size) -> Cost,
 ) -> Bool {
-  costs.spent == items.sum(item => cost_between(item, 0, @request_count(item), cost_of))
+  costs.reused == items.sum(item => cost_between(item, 0, @reused_count(item), cost_of))
+    and costs.spent
+      == items.sum(item => cost_between(item, @reused_count(item), @request_count(item), cost_of))
     and costs.avoided
       == items.sum(item => if @is_resolved(item) { @cost_left(item, cost_of) } else { 0 })
     and costs.unresolved
@@ -701,7 +708,9 @@ pub spec fn CostlyMap.adds_up(
 
 // The same, where each item's feature costs what its stage does.
 pub spec fn CostlyMap.adds_up_by_stage(self, costs: Costs, items: [Item]) -> Bool {
-  costs.spent == items.sum(item => @stage_costs[..@request_count(item)].sum())
+  costs.reused == items.sum(item => @stage_costs[..@reused_count(item)].sum())
+    and costs.spent
+      == items.sum(item => @stage_costs[@reused_count(item)..@request_count(item)].sum())
     and costs.avoided == items.sum(item => if @is_resolved(item) {
       @stage_costs[@request_count(item)..].sum()
     } else {

@@ -231,10 +231,23 @@ proof fn adds_up_alike<Item: Key + Copy + Owned, Feature: Key + Copy + Owned, Va
   claim map.adds_up_by_stage(costs, map.known_items())
 
   prove every item in map.known_items() {
-    cost_between(item, 0, map.request_count(item), cost_of)
-      == map.stage_costs[..map.request_count(item)].sum()
+    cost_between(item, 0, map.reused_count(item), cost_of)
+      == map.stage_costs[..map.reused_count(item)].sum()
   } by {
-    sums_stage_costs(item, 0, map.request_count(item), map.stage_costs, cost_of)
+    sums_stage_costs(item, 0, map.reused_count(item), map.stage_costs, cost_of)
+  }
+
+  prove every item in map.known_items() {
+    cost_between(item, map.reused_count(item), map.request_count(item), cost_of)
+      == map.stage_costs[map.reused_count(item)..map.request_count(item)].sum()
+  } by {
+    sums_stage_costs(
+      item,
+      map.reused_count(item),
+      map.request_count(item),
+      map.stage_costs,
+      cost_of,
+    )
   }
 
   prove every item in map.known_items() {
@@ -271,7 +284,8 @@ proof fn counts_each_stage_once<Item: Key + Copy + Owned, Feature: Key + Copy + 
   map: CostlyMap<Item, Feature, Value>,
   items: [Item],
 ) {
-  claim items.sum(item => map.stage_costs[..map.request_count(item)].sum())
+  claim items.sum(item => map.stage_costs[..map.reused_count(item)].sum())
+      + items.sum(item => map.stage_costs[map.reused_count(item)..map.request_count(item)].sum())
       + items.sum(item => if map.is_resolved(item) {
         map.stage_costs[map.request_count(item)..].sum()
       } else {
@@ -288,7 +302,10 @@ proof fn counts_each_stage_once<Item: Key + Copy + Owned, Feature: Key + Copy + 
   if items.last() is some(last) {
     counts_each_stage_once(map, items[..items.size - 1])
     spec asked = map.request_count(last)
-    prove 0 <= asked <= map.stage_costs.size
+    spec reused = map.reused_count(last)
+    prove 0 <= reused <= asked <= map.stage_costs.size
+    prove map.stage_costs[..reused].sum() + map.stage_costs[reused..asked].sum()
+      == map.stage_costs[..asked].sum()
     prove map.stage_costs[..asked].sum() + map.stage_costs[asked..].sum() == map.stage_costs.sum()
   }
 }

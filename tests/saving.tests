@@ -30,6 +30,7 @@ fn first_map() -> Letters {
   var map = Letters.new(costs)
   insert_each(edit map, "a b c d")
   expect settle(edit map) == "a0 a1 a2 b0 b1 b2 c0 c1 d0"
+  expect map.costs() == Costs { spent: 234, avoided: 210 }
   map
 }
 
@@ -42,9 +43,11 @@ test "items that come with their saved stamps aren't asked again, until they cha
 
   insert_each(edit map, "d c b a")
   expect settle(edit map) == "" and map.groups() == [["b", "a"]]
+  expect map.costs() == Costs { reused: 234, avoided: 210 }
 
   map.insert("b", (), stamp: "2")
   expect settle(edit map) == "b0 b1 b2"
+  expect map.costs() == Costs { spent: 111, reused: 123, avoided: 210 }
 }
 
 test "an item that comes with another stamp is compared afresh" {
@@ -55,6 +58,7 @@ test "an item that comes with another stamp is compared afresh" {
   }
 
   expect settle(edit map, keys) == "b0 b1 b2 c2" and map.groups() == [["b", "c"]]
+  expect map.costs() == Costs { spent: 211, reused: 123, avoided: 110 }
 }
 
 test "a saved item takes no part until it comes, which a lookup is enough for" {
@@ -73,6 +77,7 @@ test "saved answers are dropped if their item is marked changed or removed befor
   map.remove("c")
   insert_each(edit map, "a b c d")
   expect settle(edit map) == "a0 a1 a2 c0 c1" and map.groups() == [["a", "b"]]
+  expect map.costs() == Costs { spent: 122, reused: 112, avoided: 210 }
 }
 
 test "saved answers are dropped for good if their item comes with another stamp, or none" {
@@ -95,6 +100,7 @@ test "items that never came are carried forward, unless they're left out" {
   next = start_from(map.save("v1", keep_unseen: false))
   insert_each(edit next, "a b c d")
   expect settle(edit next) == "b0 b1 b2 c0 c1 d0"
+  expect next.costs() == Costs { spent: 123, reused: 111, avoided: 210 }
 }
 
 test "a record has no pending requests, and no marks of unreadability" {
@@ -115,6 +121,7 @@ test "a record has no pending requests, and no marks of unreadability" {
   insert_each(edit next, "a b")
   expect next.unreadable_items().is_empty() and next.pending_requests().is_empty()
   expect settle(edit next) == "a2 b2" and next.groups() == [["a", "b"]]
+  expect next.costs() == Costs { spent: 200, reused: 22 }
 }
 
 test "a record is refused for its label or its stages, but not for its costs" {
@@ -126,6 +133,8 @@ test "a record is refused for its label or its stages, but not for its costs" {
 
   var map = Letters.from_record([2, 20, 200], "v1", record)
   insert_each(edit map, "a b c d")
+  expect map.costs() == Costs { reused: 468, avoided: 420 }
+  expect map.costs_by((_, _) => 1) == Costs { reused: 9, avoided: 3 }
   expect settle(edit map) == ""
 }
 
