@@ -18,15 +18,19 @@ data Told {
   stamp: Stamp? = none,
   was_looked_up: Bool = false,
   answers: List<Int> = [],
-  request_count: Size = 0,
+  request_count: Size = 0,  // This includes the stages whose answers were reused.
+  reused_count: Size = 0,
   is_unreadable: Bool = false,
+
+  // What a record has for an item that hasn't come yet.
+  saved: (Stamp, List<Int>)? = none,
 }
 
 // A request stays on the list after it's spent, so that a later step can try it again.
 data Issued { request: Request<Int>, is_live: Bool }
 
 type Model { stage_count: Size, told: List<Told>, stored: List<Int> = [] }
-type World { map: CostlyMap<Int, Int, Int>, model: Model, issued: List<Issued> = [] }
+type World { map: CostlyMap<Int, Int, Int>, model: Model, issued: List<Issued> = [], id: Int = 0 }
 
 // Each stage has a cost of its own, so that a total shows if one is taken for another.
 fn stage_costs(count: Size) -> List<costlymap.Cost> {
@@ -106,8 +110,10 @@ fn Model.costs(self) -> Costs {
   var costs = Costs {}
   for item, told in @told {
     if told.value is none and not told.was_looked_up { continue }
-    spent = stage_costs(told.request_count).sum()
-    rest = stage_costs(@stage_count).sum() - spent
+    reused = stage_costs(told.reused_count).sum()
+    spent = stage_costs(told.request_count).sum() - reused
+    rest = stage_costs(@stage_count).sum() - spent - reused
+    costs.reused += reused
     costs.spent += spent
     if told.is_unreadable or not @is_settled(item) {
       costs.unresolved += rest
@@ -176,6 +182,7 @@ type Step =
   | settle(List<Reading>)
   | lookup_with(Item, List<Reading>, Stamp?)
   | insert_with(Item, Int, List<Reading>, Stamp?)
+  | restart(keep_unseen: Bool)
 
 fn World.take_step(edit self, step: Step) {
   match step {
@@ -191,6 +198,7 @@ fn World.take_step(edit self, step: Step) {
     :insert_with(item, value, readings, stamp) => {
       @lookup_with(item, value, Reader { readings }, stamp)
     }
+    :restart(keep_unseen) => @restart(keep_unseen)
   }
 
   @compare()
@@ -198,9 +206,28 @@ fn World.take_step(edit self, step: Step) {
 
 // What it means for an item to come with a stamp, or without one.
 fn World.come(edit self, item: Int, stamp: Stamp?) {
-  if stamp is not none and stamp != @model.told[item].stamp {
+  if @model.told[item].saved.take() is some((saved_stamp, answers)) and stamp == saved_stamp {
+    (request_count, reused_count) = (answers.size, answers.size)
+    @model.told[item] = Told { stamp, answers, request_count, reused_count }
+  } else if stamp is not none and stamp != @model.told[item].stamp {
     @start_over(item, @model.told[item].value)
     @model.told[item].stamp = stamp
+  }
+}
+
+// Saves the map, and replaces it with one that starts from that record.
+fn World.restart(edit self, keep_unseen: Bool) {
+  @id += 1
+  record = @map.save("model", keep_unseen)
+  @map = CostlyMap.from_record(stage_costs(@model.stage_count), "model", record, @id)
+
+  @model.stored.clear()
+  for edit issued in @issued { issued.is_live = false }
+  for edit told in @model.told {
+    unseen = if keep_unseen { told.saved } else { none }
+    told = Told {
+      saved: if told.stamp is some(stamp) { some((stamp, told.answers)) } else { unseen },
+    }
   }
 }
 
@@ -426,6 +453,24 @@ test "the map agrees with the model when closures answer some of the requests" {
   set_time_limit(120s)
   var rng = random.new(u64(each(0..15))), world = World.new(each(1..=4))
   for _ in 0..200 { world.take_step(busy_step_with_closures(edit rng)) }
+  world.finish()
+}
+
+test "the map agrees with the model when it's often saved and started again" {
+  set_time_limit(120s)
+  var rng = random.new(u64(each(0..10))), world = World.new(each(1..=4)), has_reused = false
+  for _ in 0..300 {
+    world.take_step(match rng.below(16) {
+      0 => :restart(rng.below(4) > 0)
+      1..=4 => :insert(rng.below(few_items), 0, Stamp.first)
+      5..=10 => busy_step_with_closures(edit rng)
+      else => busy_step(edit rng)
+    })
+
+    if world.model.costs().reused > 0 { has_reused = true }
+  }
+
+  expect has_reused
   world.finish()
 }
 

@@ -167,3 +167,32 @@ test "a map that's started with an id refuses the requests of the one that was s
   own = next.next_request() else panic("no request")
   expect own.item == stale.item and not next.answer(stale, 'x') and next.is_pending(own)
 }
+
+// An item is a number, and a run finds each in some version, or not at all.
+type Version = Int where 0 <= it <= 2
+data Run { found: [Version?; 5], keep_unseen: Bool }
+
+// An item's features depend on its version, and mostly tie.
+fn feature_in(run: Run, item: Int, stage: Size) -> Bool? {
+  (item + 3 * (try run.found[item])) % 5 == stage
+}
+
+fn groups_in(edit map: CostlyMap<Int, Bool, ()>, run: Run) -> List<List<Int>> {
+  for item, found in run.found {
+    if found is some(version) { map.insert(item, (), stamp: "{version}") }
+  }
+
+  map.settle((item, stage) => feature_in(run, item, stage))
+  map.groups()
+}
+
+test "starting from a record never changes the groups" (runs: List<Run>) {
+  var record = CostlyMap<Int, Bool, ()>.new(costs).save("v1")
+  for run in runs {
+    var fresh = CostlyMap<Int, Bool, ()>.new(costs)
+    var resumed = CostlyMap<Int, Bool, ()>.from_record(costs, "v1", record)
+    expect groups_in(edit resumed, run) == groups_in(edit fresh, run)
+    expect resumed.costs().spent <= fresh.costs().spent
+    record = resumed.save("v1", run.keep_unseen)
+  }
+}
