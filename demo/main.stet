@@ -1,10 +1,15 @@
 // Finds the duplicate files in a folder, by their sizes, then their opening bytes, and then the
-// SHA-256 of their whole contents.
+// SHA-256 of their whole contents. Given the path of a record, it reads only what has changed.
+import bytes { Bytes }
 import costlymap { CostlyMap }
 import io
 import sha256 { Sha256 }
+import system
 
 const opening_size = 1024
+
+// Change this if a stage's feature changes, so that old records are refused.
+const label = "size, SHA-256 of the first {opening_size} bytes, SHA-256"
 
 // The typical cost is in bytes read. The report uses each file's real size in its place.
 table Stage | typical_cost: costlymap.Cost {
@@ -13,24 +18,28 @@ table Stage | typical_cost: costlymap.Cost {
   contents  | 1_000_000
 }
 
-type Feature = size(Int) | opening(List<u8>) | digest([u8; 32])
+// Even the opening bytes are hashed, so that a record is small and holds no part of any file.
+type Feature = size(Int) | digest([u8; 32])
+Feature is Bytes
 
-// An item is a file's position in the folder's listing.
-type Files = CostlyMap<Int, Feature, ()>
+// An item is a file's path.
+type Files = CostlyMap<Text, Feature, io.WalkEntry>
+
+fn file_at(files: Files, path: Text) -> read io.WalkEntry {
+  files.get(path) else panic("the map only names files that were inserted")
+}
+
+fn digest(file: io.WalkEntry, max_bytes: Int) -> Feature {
+  var hash = Sha256.new()
+  io.open(file.path).read_with(max_bytes: max_bytes, chunk => hash.add(chunk))
+  :digest(hash.digest())
+}
 
 fn read_feature(file: io.WalkEntry, stage: Stage) -> Feature {
   match stage {
     :size => :size(file.stat.size)
-    :opening => {
-      var bytes = List<u8>()
-      io.open(file.path).read_with(max_bytes: opening_size, chunk => bytes.extend(chunk))
-      :opening(bytes)
-    }
-    :contents => {
-      var hash = Sha256.new()
-      io.open(file.path).read_with(chunk => hash.add(chunk))
-      :digest(hash.digest())
-    }
+    :opening => digest(file, opening_size)
+    :contents => digest(file, system.no_limit)
   }
 }
 
@@ -42,20 +51,36 @@ fn bytes_to_read(file: io.WalkEntry, stage: Stage) -> Int {
   }
 }
 
-fn main() -> u8 {
-  [folder] = Env.args() else return io.report(2, "usage: demo FOLDER")
+// Returns a map that starts from the record, if one is there.
+fn start(record_path: Path?) -> Files {
+  costs = Stage.all.map(stage => stage.typical_cost)
+  path = record_path else return Files.new(costs)
+  record = io.read(path) catch io.Error { reason: :missing, .. } { return Files.new(costs) }
+  Files.from_record(costs, label, record)
+}
+
+fn stamp_of(file: io.WalkEntry) -> Text { "{file.stat.size} {file.stat.modified}" }
+
+fn search(folder: Path, record_path: Path?) -> u8 {
+  var files = start(record_path) catch problem {
+    return io.report(2, "can't use the record: {problem}")
+  }
+
   var status: u8 = 0
-  listing = io.walk("{folder}", enter: _ => true, on_failure: (_, problem) => {
+  listing = io.walk(folder, enter: _ => true, on_failure: (_, problem) => {
     status = io.report(1, "skipped {problem}")
   })
 
-  var files = Files.new(Stage.all.map(stage => stage.typical_cost))
-  for at, entry in listing {
-    if entry.stat.kind is :file { files.insert(at, ()) }
+  // Only a record needs full paths, which can't be found for every folder that can be read.
+  root = if record_path is none { "" } else { io.real_path(folder) }
+  for file in take listing {
+    if file.stat.kind is not :file { continue }
+    (path, stamp) = ("{root.trim_suffix("/")}/{file.name}", stamp_of(file))
+    files.insert(path, file, stamp)
   }
 
   while files.next_request() is some(request) {
-    feature = read_feature(listing[request.item], Stage.all[request.stage]) catch problem {
+    feature = read_feature(file_at(files, request.item), Stage.all[request.stage]) catch problem {
       status = io.report(1, "skipped {problem}")
       files.set_aside(request)
       continue
@@ -64,9 +89,26 @@ fn main() -> u8 {
     files.answer(request, feature)
   }
 
-  for group in files.groups() { Console.print(group.map(at => listing[at].name).join(" = ")) }
+  if record_path is some(path) {
+    io.save(path, files.save(label, keep_unseen: false)) catch problem {
+      status = io.report(1, "can't save the record: {problem}")
+    }
+  }
 
-  costs = files.costs_by((at, stage) => bytes_to_read(listing[at], Stage.all[stage]))
-  Console.print("asked for {costs.spent} bytes, and avoided {costs.avoided}")
+  for group in files.groups() {
+    Console.print(group.map(path => file_at(files, path).name).join(" = "))
+  }
+
+  costs = files.costs_by((path, stage) => bytes_to_read(file_at(files, path), Stage.all[stage]))
+  reused = if record_path is none { "" } else { " reused {costs.reused}," }
+  Console.print("asked for {costs.spent} bytes,{reused} and avoided {costs.avoided}")
   status
+}
+
+fn main() -> u8 {
+  match Env.args() {
+    [folder] => search("{folder}", none)
+    [folder, record] => search("{folder}", "{record}")
+    else => io.report(2, "usage: demo FOLDER [RECORD]")
+  }
 }
