@@ -1,5 +1,5 @@
 // Runs large maps of the shapes that would show any work that grows with the square of their size.
-import costlymap { CostlyMap }
+import costlymap { CostlyMap, Costs }
 
 const item_count = 1_000_000
 
@@ -45,6 +45,28 @@ fn run_long_ladder(stage_count: Size) {
   if map.size != 0 { panic("some items are left") }
 }
 
+// Inserts stamped items that are equal in pairs, and settles them.
+fn settle_pairs(edit map: Numbers, count: Size) {
+  for item in 0..count { map.insert(item, (), stamp: "{item}") }
+  map.settle((item, _) => item / 2)
+  if map.groups().size != count / 2 { panic("wrong number of groups") }
+}
+
+fn first_record(count: Size, stage_count: Size) -> List<u8> {
+  var map = Numbers.new(List.filled(stage_count, 1))
+  settle_pairs(edit map, count)
+  map.save("pairs")
+}
+
+// The record is carried through a map to which no item comes, and then serves all of them.
+fn run_records(count: Size, stage_count: Size) {
+  costs = List<costlymap.Cost>.filled(stage_count, 1)
+  record = Numbers.from_record(costs, "pairs", first_record(count, stage_count)).save("pairs")
+  var map = Numbers.from_record(costs, "pairs", record)
+  settle_pairs(edit map, count)
+  if map.costs() != Costs { reused: count * stage_count } { panic("some answers weren't reused") }
+}
+
 fn main() {
   for shape in Shape.all {
     for pace in Pace.all {
@@ -52,6 +74,12 @@ fn main() {
       run(shape, pace)
       Console.print("{shape.name}, {pace.name}: {(Clock.monotonic() - start).ms()} ms")
     }
+  }
+
+  for (count, stage_count) in [(item_count, 3), (4, 200_000)] {
+    start = Clock.monotonic()
+    run_records(count, stage_count)
+    Console.print("records of {count} items: {(Clock.monotonic() - start).ms()} ms")
   }
 
   start = Clock.monotonic()
