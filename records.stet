@@ -16,7 +16,7 @@ pub data Saved<Feature: Key + Copy + Owned> { stamp: Text, answers: List<Feature
 pub type Refusal = other_label(Text) | other_stage_count(Size) | damaged
 
 pub Refusal is Shown {
-  fn text(self) -> Text {
+  fn text(self) -> LogLine {
     match self {
       :other_label(label) => "the record has another label, {label}"
       :other_stage_count(count) => "the record has another number of stages, {count}"
