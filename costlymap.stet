@@ -153,17 +153,47 @@ pub fn CostlyMap.insert(
 
 // Every insertion and lookup begins with this. It's an item's one chance to take its saved answers.
 fn CostlyMap.note_stamp(edit self, item: Item, stamp: Str?) {
+  claim @has_noted_stamp(item, stamp, old self) and @differs_only_at(item, old self)
+  claim if @is_restamped(item, old self) {
+    @roster.entries.get(item) is some(entry)
+      and entry.status is :idle
+      and @answers(item).size == entry.reused_count
+  } else {
+    identical(@roster, old @roster) and identical(@prefixes, old @prefixes)
+  }
+
+  claim @keeps_values_of(old self) and @has_requested(none, old self)
+  claim @keeps_requests_of(old self) and @revives_no_request_of(old self)
+  claim @keeps_aside_all_of(old self) and @sets_aside_no_more_than(old self)
+
   found = @saved.swap_remove(item)
   given = stamp else return
   if @roster.entries.get(item) is some(entry) and entry.stamp == given { return }
 
-  var entry = Entry { stored: @forget(item), stamp: given }
-  if take found is some(saved) and saved.stamp == given {
-    entry.reused_count = saved.answers.size
-    for feature in take saved.answers { entry.path.push(@prefixes.extend(entry.known(), feature)) }
-  }
+  var answers = List<Feature>()
+  if take found is some(saved) and saved.stamp == given { answers = take saved.answers }
+  stored = @forget(item)
+  @add_stamped(item, stored, given, answers)
+}
 
-  @roster.add(item, entry)
+fn CostlyMap.add_stamped(
+  edit self,
+  item: Item,
+  take stored: Stored<Value>?,
+  stamp: Str,
+  take reused: List<Feature>,
+) {
+  proved require not @knows(item) and @saved_for(item) is none and reused.size <= @stage_costs.size
+  claim @answers(item) == old reused and @differs_only_at(item, old self)
+  claim @roster.entries.get(item) is some(entry)
+    and entry.status is :idle
+    and entry.stamp == stamp
+    and entry.reused_count == (old reused).size
+    and identical(entry.stored, old stored)
+
+  reused_count = reused.size
+  path = @prefixes.path_of(reused)
+  @roster.add(item, Entry { path, stored, stamp, reused_count })
 }
 
 // Returns the value that was stored for this very item. It needs no features.
@@ -200,6 +230,12 @@ pub fn CostlyMap.remove(edit self, item: Item) -> ignorable Value? {
 }
 
 fn CostlyMap.forget(edit self, item: Item) -> Stored<Value>? {
+  claim not @knows(item) and @saved_for(item) is none and @differs_only_at(item, old self)
+  claim identical(
+    result,
+    if (old @roster).entries.get(item) is some(entry) { entry.stored } else { none },
+  )
+
   @saved.swap_remove(item)
   entry = try @roster.remove(item)
   spec before = @prefixes
@@ -267,6 +303,9 @@ pub fn CostlyMap.lookup(edit self, item: Item, stamp: Str? = none) -> Progress<I
 
   @note_stamp(item, stamp)
   if not @roster.entries.has(item) { @roster.add(item, Entry {}) }
+  prove @has_noted_stamp(item, stamp, old self) and @has_requested(none, old self)
+  prove @keeps_requests_of(old self) and @revives_no_request_of(old self)
+  prove @keeps_aside_all_of(old self) and @sets_aside_no_more_than(old self)
 
   if @is_set_aside(item) { return :done(:unreadable) }
   proof agreement_is_indexed(self, item)
@@ -284,6 +323,8 @@ fn CostlyMap.ask(edit self, take item: Item) -> Request<Item> {
   claim result.item == old item and result.stage == (old self).answers(result.item).size
   claim @has_just_made(result, old self) and @differs_only_at(result.item, old self)
   claim @has_requested(result, old self) and @keeps_values_of(old self)
+  claim @keeps_stamps_of(old self) and @keeps_requests_of(old self)
+  claim every each: Item { @is_set_aside(each) == (old self).is_set_aside(each) }
   claim @roster.unasked_count() == (old @roster).unasked_count() - 1
   claim if (old @roster).has_other_member(result.item, (old @roster).entries[result.item].known()) {
     @ties_with_stored(result.item, result.stage)
@@ -764,18 +805,42 @@ pub spec fn CostlyMap.is_restamped(
 }
 
 pub spec fn CostlyMap.keeps_stamps_of(self, earlier: CostlyMap<Item, Feature, Value>) -> Bool {
-  every item: Item { not @is_restamped(item, earlier) }
+  every item: Item { @keeps_stamp_at(item, earlier) }
 }
 
-// The item has the stamp that it was given, or else the one that it had. No other's has changed.
+// The item has the stamp that it had, and has neither taken nor lost any saved answers.
+pub spec fn CostlyMap.keeps_stamp_at(
+  self,
+  item: Item,
+  earlier: CostlyMap<Item, Feature, Value>,
+) -> Bool {
+  not @is_restamped(item, earlier)
+    and @reused_count(item) == earlier.reused_count(item)
+    and identical(@saved_for(item), earlier.saved_for(item))
+}
+
+// The answers that were saved for this very item, if it had this very stamp.
+pub spec fn CostlyMap.saved_answers(self, item: Item, stamp: Str) -> [Feature] {
+  if @saved_for(item) is some(saved) and saved.stamp == stamp { saved.answers } else { [] }
+}
+
+// The item has the stamp that it was given, or else the one that it had. With a new one, it has
+// reused just the answers that were saved under that. It can't do so later, and no other item has.
 pub spec fn CostlyMap.has_noted_stamp(
   self,
   item: Item,
   stamp: Str?,
   earlier: CostlyMap<Item, Feature, Value>,
 ) -> Bool {
-  (if stamp is some(given) { @stamp(item) == given } else { not @is_restamped(item, earlier) })
-    and every other: Item { other == item or not @is_restamped(other, earlier) }
+  (if stamp is some(given) and earlier.stamp(item) != given {
+    @stamp(item) == given
+      and @reused_count(item) == earlier.saved_answers(item, given).size
+      and earlier.saved_answers(item, given).is_prefix_of(@answers(item))
+  } else {
+    not @is_restamped(item, earlier) and @reused_count(item) == earlier.reused_count(item)
+  })
+    and @saved_for(item) is none
+    and every other: Item { other == item or @keeps_stamp_at(other, earlier) }
 }
 
 // How many answers an item had to begin with, once any new stamp had been noted.
@@ -887,10 +952,14 @@ pub spec fn CostlyMap.revives_no_request_of(
   }
 }
 
+// Each request is still pending, unless its item has a new stamp. Then none that was made before
+// is.
 pub spec fn CostlyMap.keeps_requests_of(self, earlier: CostlyMap<Item, Feature, Value>) -> Bool {
   every request: Request<Item> {
-    if earlier.is_pending(request) {
-      @is_pending(request) == not @is_restamped(request.item, earlier)
+    if @is_restamped(request.item, earlier) {
+      not (request.ticket < earlier.next_ticket and @is_pending(request))
+    } else {
+      @is_pending(request) or not earlier.is_pending(request)
     }
   }
 }
@@ -910,4 +979,7 @@ pub spec fn CostlyMap.differs_only_at(
 ) -> Bool {
   @roster.differs_only_at(item, earlier.roster)
     and every other: Item { other == item or @answers(other) == earlier.answers(other) }
+    and every other: Item {
+      other == item or identical(@saved_for(other), earlier.saved_for(other))
+    }
 }

@@ -190,6 +190,7 @@ proof fn explanations_last<Item: Key + Copy + Owned, Feature: Key + Copy + Owned
   later: CostlyMap<Item, Feature, Value>,
 ) {
   require later.remembers_all_of(earlier) and later.keeps_values_of(earlier)
+  require later.keeps_stamps_of(earlier)
   require every item: Item { not earlier.knows(item) or later.knows(item) }
   claim later.keeps_explanations_of(earlier)
 }
@@ -201,6 +202,7 @@ proof fn requests_stay_explained<Item: Key + Copy + Owned, Feature: Key + Copy +
 ) {
   require middle.has_only_asked_about_ties(first) and middle.keeps_aside_all_of(first)
   require last.has_only_asked_about_ties(middle)
+  require middle.keeps_stamps_of(first) and last.keeps_stamps_of(middle)
   require last.remembers_all_of(middle) and last.keeps_values_of(middle)
   require every item: Item { not middle.knows(item) or last.knows(item) }
   claim last.has_only_asked_about_ties(first)

@@ -71,6 +71,28 @@ internal fn Prefixes.extend(edit self, parent: Prefix, take feature: Feature) ->
   Prefix { id, length }
 }
 
+// Returns each prefix of these features, from the empty one up, as if by a call of `extend` for
+// each.
+internal fn Prefixes.path_of(edit self, take features: List<Feature>) -> List<Prefix> {
+  claim result.size == (old features).size + 1
+  claim every length, prefix in result { prefix.length == length }
+  claim @is_path(result)
+    and @is_chain(result)
+    and @features(result[result.size - 1]) == old features
+  claim @keeps_all_of(old self) and @holds_once_more(result, old self)
+
+  var path: List<Prefix> = [empty]
+  for at, feature in take features {
+    invariant path.size == at + 1 and every length, prefix in path { prefix.length == length }
+    invariant @is_path(path) and @is_chain(path) and @features(path[at]) == (old features)[..at]
+    invariant @keeps_all_of(old self) and @holds_once_more(path, old self)
+
+    path.push(@extend(path[at], feature))
+  }
+
+  path
+}
+
 // Undoes one `extend`. A prefix that nobody holds is freed, and its number is never used again.
 internal fn Prefixes.release(edit self, prefix: Prefix) {
   proved require @has_made(prefix)
@@ -115,6 +137,15 @@ pub spec fn Prefixes.changes_holders(
 ) -> Bool {
   every each: Prefix {
     @holder_count(each) == earlier.holder_count(each) + (if each == prefix { change } else { 0 })
+  }
+}
+
+// Each prefix on the path has one more holder, apart from the empty one, and that's all.
+pub spec fn Prefixes.holds_once_more(self, path: [Prefix], earlier: Prefixes<Feature>) -> Bool {
+  every each: Prefix {
+    @holder_count(each)
+      == earlier.holder_count(each)
+        + Int(1 <= each.length < path.size and path[each.length] == each)
   }
 }
 

@@ -43,6 +43,14 @@ pub fn call_with_phrases(phrase: Text, readings: Map<(Text, Size), List<Text>>) 
   _ = (map.groups(), map.equals_of(phrase), map.feature(phrase, 0), map.costs())
   _ = (map.items(), map.unreadable_items(), map.pending_requests())
   map.remove(phrase)
+  _ = map.save(phrase)
+}
+
+// No bytes cause a panic. That can't be said for every type, since one may be read by its own code.
+pub fn start_from(stage_costs: [Cost], label: Str, record: [u8]) -> (Numbers, Phrases) {
+  claim never panics
+
+  (Numbers.from_record(stage_costs, label, record), Phrases.from_record(stage_costs, label, record))
 }
 
 // What each item's feature really is at each stage. One that's missing can't be read.
@@ -55,13 +63,7 @@ pub fn find_duplicates(items: [Int], stage_costs: [Cost], features: Features) ->
   claim terminates
   claim succeeds
   claim if succeeds {
-    every a in items {
-      every b in items {
-        a == b
-          or are_duplicates(a, b, stage_costs.size, features)
-            == any group in result { group.has(a) and group.has(b) }
-      }
-    }
+    has_just_the_duplicates(result, items, stage_costs.size, features)
   }
 
   var map = Numbers.new(stage_costs)
@@ -73,14 +75,82 @@ pub fn find_duplicates(items: [Int], stage_costs: [Cost], features: Features) ->
     map.insert(item, ())
   }
 
+  settle_and_group(edit map, items, features)
+}
+
+// The same job, started from the record of any earlier map. If the stamps can be trusted, it finds
+// the same duplicates as a map that starts from nothing.
+pub fn find_duplicates_again(
+  earlier: Numbers,
+  keep_unseen: Bool,
+  items: [Int],
+  stamps: Map<Int, Text>,
+  stage_costs: [Cost],
+  features: Features,
+) -> List<List<Int>> {
+  proved require stage_costs.size == earlier.stage_count()
+  proved require every item, stamp in stamps {
+    is_unchanged_if_same(earlier, item, stamp, features)
+  }
+
+  claim terminates
+  claim succeeds
+  claim if succeeds {
+    has_just_the_duplicates(result, items, stage_costs.size, features)
+  }
+
+  var map = Numbers.from_record(stage_costs, "ladder", earlier.save("ladder", keep_unseen))
+  for at, item in items {
+    invariant map.stage_count() == stage_costs.size
+    invariant every each: Int { not map.is_asked(each) and not map.is_set_aside(each) }
+    invariant every each: Int { are_true(map.answers(each), each, features) }
+    invariant every each, stamp in stamps {
+      are_true(map.saved_answers(each, stamp), each, features)
+    }
+
+    invariant every each in items[..at] { map.get(each) is not none }
+
+    if stamps.get(item) is some(stamp) { map.insert(item, (), stamp) } else { map.insert(item, ()) }
+  }
+
+  settle_and_group(edit map, items, features)
+}
+
+// If the earlier map had answers for an item under this stamp, the item still has those features.
+pub spec fn is_unchanged_if_same(
+  earlier: Numbers,
+  item: Int,
+  stamp: Str,
+  features: Features,
+) -> Bool {
+  (earlier.stamp(item) != stamp or are_true(earlier.answers(item), item, features))
+    and are_true(earlier.saved_answers(item, stamp), item, features)
+}
+
+pub spec fn are_true(answers: [Int], item: Int, features: Features) -> Bool {
+  every stage: Size {
+    stage >= answers.size or features.get((item, stage)) == answers[stage]
+  }
+}
+
+fn settle_and_group(edit map: Numbers, items: [Int], features: Features) -> List<List<Int>> {
+  proved require every item: Int { not map.is_asked(item) and not map.is_set_aside(item) }
+  proved require every item: Int { are_true(map.answers(item), item, features) }
+  proved require every item in items { map.get(item) is not none }
+  spec stage_count = (old map).stage_count()
+  claim terminates
+  claim succeeds
+  claim if succeeds {
+    has_just_the_duplicates(result, items, stage_count, features)
+  }
+
   map.settle((item, stage) => features.get((item, stage)))
   prove every item in items { map.get(item) is not none }
   prove every item: Int { knows_only_the_truth(map, item, features) }
   prove every a in items {
     every b in items {
       a == b
-        or are_duplicates(a, b, stage_costs.size, features)
-          == (map.is_member(a) and map.is_match(a, b))
+        or are_duplicates(a, b, stage_count, features) == (map.is_member(a) and map.is_match(a, b))
     }
   } by {
     matches_are_duplicates(map, a, b, features)
@@ -108,6 +178,21 @@ pub fn find_duplicates(items: [Int], stage_costs: [Cost], features: Features) ->
   groups
 }
 
+pub spec fn has_just_the_duplicates(
+  groups: [List<Int>],
+  items: [Int],
+  stage_count: Int,
+  features: Features,
+) -> Bool {
+  every a in items {
+    every b in items {
+      a == b
+        or are_duplicates(a, b, stage_count, features)
+          == any group in groups { group.has(a) and group.has(b) }
+    }
+  }
+}
+
 pub spec fn are_duplicates(a: Int, b: Int, stage_count: Int, features: Features) -> Bool {
   every stage in 0..stage_count {
     features.has((a, stage)) and features.get((a, stage)) == features.get((b, stage))
@@ -117,9 +202,7 @@ pub spec fn are_duplicates(a: Int, b: Int, stage_count: Int, features: Features)
 spec fn knows_only_the_truth(map: Numbers, item: Int, features: Features) -> Bool {
   answers = map.answers(item)
   map.request_count(item) <= map.stage_count()
-    and (every stage: Size {
-      stage >= answers.size or features.get((item, stage)) == answers[stage]
-    })
+    and are_true(answers, item, features)
     and not (map.is_set_aside(item) and features.has((item, answers.size)))
 }
 

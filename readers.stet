@@ -49,14 +49,40 @@ pub fn CostlyMap.lookup_with<Item, Feature, Value, E>(
   claim terminates
 
   @note_stamp(item, stamp)
+  @finish_lookup(item, read_feature)
+}
+
+fn CostlyMap.finish_lookup<Item, Feature, Value, E>(
+  edit self,
+  item: Item,
+  read_feature: fn(Item, Size) -> Feature? fails E,
+) -> Verdict<Item> fails E | Unsettled {
+  proved require @saved_for(item) is none
+  claim @has_only_read(read_feature, old self) and @has_same_requests_out(old self)
+  claim @remembers_all_of(old self) and @keeps_aside_all_of(old self)
+  claim @keeps_requests_of(old self) and @revives_no_request_of(old self)
+  claim @has_only_asked_about_ties(old self) and @keeps_stamps_of(old self)
+  claim @keeps_values_of(old self)
+  claim if succeeds {
+    @is_right(result, item)
+  } else {
+    @must_wait_for(item) or not @sets_aside_no_more_than(old self)
+  }
+
+  claim terminates
+
   loop {
     decreases (Int(not @knows(item)), @roster.unasked_count())
     invariant @has_only_read(read_feature, old self) and @has_same_requests_out(old self)
     invariant @remembers_all_of(old self) and @keeps_aside_all_of(old self)
     invariant @keeps_requests_of(old self) and @revives_no_request_of(old self)
-    invariant @has_only_asked_about_ties(old self) and @has_noted_stamp(item, stamp, old self)
+    invariant @has_only_asked_about_ties(old self) and @keeps_stamps_of(old self)
 
-    match @lookup(item) {
+    spec before = self
+    progress = @lookup(item)
+    prove @keeps_stamps_of(before)
+    proof requests_stay_explained(old self, before, self)
+    match take progress {
       :needs(request) => @answer_with(request, read_feature)
       :waiting => fail Unsettled {}
       :done(verdict) => return verdict
@@ -89,7 +115,7 @@ pub fn CostlyMap.insert_with<Item, Feature, Value, E>(
   claim terminates
 
   _ = @insert(item, value, stamp)
-  @lookup_with(item, read_feature)
+  @finish_lookup(item, read_feature)
 }
 
 fn CostlyMap.answer_with<Item, Feature, Value, E>(
@@ -101,7 +127,7 @@ fn CostlyMap.answer_with<Item, Feature, Value, E>(
   claim @has_only_read(read_feature, old self) and @differs_only_at(request.item, old self)
   claim @request_count(request.item) == request.stage + 1 and not @is_asked(request.item)
   claim @is_set_aside(request.item) or (succeeds and @answers(request.item).size > request.stage)
-  claim @remembers_all_of(old self) and @keeps_values_of(old self)
+  claim @remembers_all_of(old self) and @keeps_values_of(old self) and @keeps_stamps_of(old self)
   claim @roster.unasked_count() == (old @roster).unasked_count()
   claim every item: Item { @request_count(item) == (old self).request_count(item) }
   claim @keeps_explanations_of(old self) by { explanations_last(old self, self) }

@@ -33,6 +33,8 @@ pub fn encode<Item: Key + Copy + Owned + Bytes<Anywhere>, Feature: Key + Copy + 
   stage_count: Size,
   items: Map<Item, Saved<Feature>>,
 ) -> List<u8> {
+  claim decode<Item, Feature>(label, stage_count, result) == items
+
   var record = List.filled(checksum_size, u8(0))
   bytes.encode_to<Str>(format_name, edit record)
   bytes.encode_to(label, edit record)
@@ -63,6 +65,10 @@ pub fn decode<Item: Key + Copy + Owned + Bytes<Anywhere>, Feature: Key + Copy + 
   stage_count: Size,
   record: [u8],
 ) -> Map<Item, Saved<Feature>> fails Refusal {
+  claim if succeeds {
+    stage_count > 0 and every _, saved in result { saved.answers.size <= stage_count }
+  }
+
   checksum = record.le64(0) else fail :damaged
   if crc.crc64(0, record[checksum_size..]) != checksum { fail :damaged }
 
@@ -75,11 +81,18 @@ pub fn decode<Item: Key + Copy + Owned + Bytes<Anywhere>, Feature: Key + Copy + 
 
   var items = Map<Item, Saved<Feature>>()
   for _ in 0..next<Size>(record, edit at) {
+    invariant every _, each in items { each.answers.size <= stage_count }
+
     item = next<Item>(record, edit at)
     var saved = Saved<Feature> { stamp: next<Text>(record, edit at), answers: [] }
     answer_count = next<Size>(record, edit at)
     if answer_count > stage_count or items.has(item) { fail :damaged }
-    for _ in 0..answer_count { saved.answers.push(next<Feature>(record, edit at)) }
+    for stage in 0..answer_count {
+      invariant saved.answers.size == stage
+
+      saved.answers.push(next<Feature>(record, edit at))
+    }
+
     items[item] = saved
   }
 

@@ -12,14 +12,30 @@ pub fn CostlyMap.save<Item: Bytes<Anywhere>, Feature: Bytes<Anywhere>, Value>(
   label: Str,
   keep_unseen: Bool = true,
 ) -> List<u8> {
+  claim records.decode<Item, Feature>(label, @stage_costs.size, result) returns found
+    and every item: Item { @is_recorded_as(item, found.get(item), keep_unseen) }
+
   var items = if keep_unseen { copy @saved } else { Map<Item, Saved<Feature>>() }
   for item, entry in @roster.entries {
+    invariant every each: Item {
+      if _rest.has(each) {
+        not items.has(each)
+      } else {
+        @is_recorded_as(each, items.get(each), keep_unseen)
+      }
+    }
+
     stamp = entry.stamp else continue
-    answers = entry.path[1..].map(prefix => copy @prefixes.last_feature(prefix))
-    items[item] = Saved { stamp, answers }
+    items[item] = Saved { stamp, answers: @copy_answers(item) }
   }
 
   records.encode(label, @stage_costs.size, items)
+}
+
+fn CostlyMap.copy_answers(self, item: Item) -> List<Feature> {
+  claim result == @answers(item)
+
+  @roster.entries[item].path[1..].map(prefix => copy @prefixes.last_feature(prefix))
 }
 
 // Returns an empty map, as `new` does. An item that's in the record has its saved answers at once,
@@ -30,8 +46,34 @@ pub fn CostlyMap.from_record<Item: Bytes<Anywhere>, Feature: Bytes<Anywhere>, Va
   record: [u8],
   id: Int = 0,
 ) -> CostlyMap<Item, Feature, Value> fails Refusal {
+  claim succeeds == (records.decode<Item, Feature>(label, stage_costs.size, record) returns _)
+  claim if succeeds {
+    result.stage_costs == stage_costs
+      and result.id == id
+      and result.size == 0
+      and (every item: Item { not result.knows(item) })
+      and records.decode<Item, Feature>(label, stage_costs.size, record) returns found
+      and every item: Item { result.saved_for(item) == found.get(item) }
+  }
+
   saved = records.decode<Item, Feature>(label, stage_costs.size, record)
   var map = CostlyMap<Item, Feature, Value>.new(stage_costs, id)
   map.saved = saved
   map
+}
+
+// Whether this is what a record of the map should have for an item.
+pub spec fn CostlyMap.is_recorded_as(
+  self,
+  item: Item,
+  found: Saved<Feature>?,
+  keep_unseen: Bool,
+) -> Bool {
+  if @stamp(item) is some(stamp) {
+    found is some(saved) and saved.stamp == stamp and saved.answers == @answers(item)
+  } else if keep_unseen {
+    found == @saved_for(item)
+  } else {
+    found is none
+  }
 }
