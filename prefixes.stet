@@ -84,6 +84,8 @@ internal fn Prefixes.path_of(edit self, take features: List<Feature>) -> List<Pr
   var path: List<Prefix> = [empty]
   for at, feature in take features {
     invariant path.size == at + 1 and every length, prefix in path { prefix.length == length }
+
+    // The path so far stands for the features so far, and each of its prefixes is held once more.
     invariant @is_path(path) and @is_chain(path) and @features(path[at]) == (old features)[..at]
     invariant @keeps_all_of(old self) and @holds_once_more(path, old self)
 

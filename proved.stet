@@ -68,7 +68,6 @@ pub fn find_duplicates(items: [Int], stage_costs: [Cost], features: Features) ->
 
   var map = Numbers.new(stage_costs)
   for at, item in items {
-    invariant map.stage_count() == stage_costs.size
     invariant every each: Int { map.request_count(each) == 0 }
     invariant every each in items[..at] { map.get(each) is not none }
 

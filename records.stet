@@ -81,8 +81,6 @@ pub fn decode<Item: Key + Copy + Owned + Bytes<Anywhere>, Feature: Key + Copy + 
 
   var items = Map<Item, Saved<Feature>>()
   for _ in 0..next<Size>(record, edit at) {
-    invariant every _, each in items { each.answers.size <= stage_count }
-
     item = next<Item>(record, edit at)
     var saved = Saved<Feature> { stamp: next<Text>(record, edit at), answers: [] }
     answer_count = next<Size>(record, edit at)

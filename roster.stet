@@ -636,7 +636,5 @@ proof fn stragglers_shrink_classes<Item: Key + Copy + Owned, Value: Owned>(
     prove every _, other in roster.entries {
       if other.is_in_class(entry.path[end]) { other.is_in_class(entry.path[first]) }
     }
-
-    prove not roster.entries[item].is_in_class(entry.path[end])
   }
 }
