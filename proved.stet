@@ -47,10 +47,16 @@ pub fn call_with_phrases(phrase: Text, readings: Map<(Text, Size), List<Text>>) 
 }
 
 // No bytes cause a panic. That can't be said for every type, since one may be read by its own code.
-pub fn start_from(stage_costs: [Cost], label: Str, record: [u8]) -> (Numbers, Phrases) {
+pub fn numbers_from(stage_costs: [Cost], label: Str, record: [u8]) -> Numbers {
   claim never panics
 
-  (Numbers.from_record(stage_costs, label, record), Phrases.from_record(stage_costs, label, record))
+  Numbers.from_record(stage_costs, label, record)
+}
+
+pub fn phrases_from(stage_costs: [Cost], label: Str, record: [u8]) -> Phrases {
+  claim never panics
+
+  Phrases.from_record(stage_costs, label, record)
 }
 
 // What each item's feature really is at each stage. One that's missing can't be read.
