@@ -1,7 +1,10 @@
 # Notes
 
 ## Open questions
-None.
+- **May `Costs` gain its fourth total as a field?** Here it has, as `reused`. But programs that use
+  no record should build as before, and one that takes a `Costs` apart by naming its three fields
+  now has to add `..`. One that prints a whole `Costs` shows the new field too. The alternative is a
+  separate call for that total, which would leave three that no longer add up to the whole.
 
 ## Rules that must always hold
 1. Two items are called equal only after every stage agrees.
@@ -43,5 +46,8 @@ None.
   good if it comes with another stamp or none, or is marked changed or removed before it comes.
 - Saving carries forward the saved items that never came, unless the caller leaves them out.
 - A record with several faults is refused as damaged first, then for its label, then for its stages.
+- `save` panics if an item or a feature doesn't read back from its bytes as it was, since such a
+  record could break rules 1 and 9.
+- In the demo, a file that hasn't changed keeps its saved answers, even if it can no longer be read.
 - The demo exits with 2, and leaves the record untouched, if it's refused or can't be read. If the
   new record can't be saved, it still prints its results, and exits with 1.

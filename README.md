@@ -42,23 +42,87 @@ fn main() {
 }
 ```
 
+## Keeping answers from one run to the next
+Give each item a *stamp*, which is any text that changes whenever the item does, and save the map as
+a *record*. A map that starts from that record asks only about what's new or has changed.
+
+```stet
+import local/costlymap { CostlyMap }
+
+type Pages = CostlyMap<Text, Text, ()>
+data Page { name: Text, revision: Int, text: Text }
+
+// Compares pages by their lengths and then their texts, and returns a record for the next run.
+fn run(take map: Pages, pages: [Page]) -> List<u8> {
+  for page in pages { map.insert(page.name, (), stamp: "{page.revision}") }
+  map.settle((name, stage) => {
+    page = try pages.first_where(each => each.name == name)
+    if stage == 0 { "{page.text.size}" } else { page.text }
+  })
+
+  Console.print("spent {map.costs().spent}, reused {map.costs().reused}")
+  map.save("length, text")  // The label names the ladder. Keep these bytes, as with `io.save`.
+}
+
+fn main() {
+  home = Page { name: "home", revision: 1, text: "hello" }
+  help = Page { name: "help", revision: 1, text: "howdy" }
+  record = run(Pages.new([1, 20]), [home, help])  // spent 42, reused 0
+
+  edited = Page { name: "help", revision: 2, text: "hello" }
+  resumed = Pages.from_record([1, 20], "length, text", record)
+  _ = run(resumed, [home, edited])  // spent 21, reused 21
+}
+```
+
+- **Take the stamp before you read the item.** Otherwise a change between the two leaves old answers
+  under the new stamp.
+- **A change that keeps the stamp goes unseen,** and the item's old answers are used.
+- A stamp other than the one that an item has, even its first, marks it changed. Giving none leaves
+  its stamp alone, and `mark_changed` and `remove` drop it.
+- A record has the stamp and answers of each stamped item, stored or only looked up. It has no
+  values, pending requests or marks of unreadability.
+- A saved item takes no part until it's first inserted or looked up. Its answers are dropped for
+  good if it then has another stamp or none, or if it's marked changed or removed before that.
+- Change the label whenever a stage's meaning changes, or the type of your items or features.
+- Only `save` and `from_record` need those types to be written as bytes. Numbers and texts can be,
+  and your own need a line such as `Feature is Bytes`. They can't contain themselves, and `save`
+  panics if a value doesn't read back as it was.
+- The record's checksum catches damage, but not forgery. Whoever can write it decides the answers.
+
+## The demo
 demo/main.stet finds the duplicate files in a folder, and carries on past those it can't read. Build
-it with `stet build demo/main.stet -o tmp/demo`, and run `tmp/demo FOLDER`.
+it with `stet build demo/main.stet -o tmp/demo`, and run `tmp/demo FOLDER [RECORD]`.
+
+```
+$ tmp/demo photos photos.record
+heron = old/heron
+asked for 6048 bytes, reused 0, and avoided 10
+$ tmp/demo photos photos.record
+heron = old/heron
+asked for 0 bytes, reused 6048, and avoided 10
+```
+
+It knows files by their full paths, and stamps them with their size and exact modification time. It
+starts from the record if one is there, and then replaces it in one step, leaving out the files that
+it didn't find. If the record is refused, it leaves it untouched and exits with 2.
 
 ## Calls
 | Call | What it does |
 |-|-|
 | `new(stage_costs, id)` | Makes an empty map. The `id` is optional, and tells its requests from another map's. |
-| `insert(item, value)` | Stores a value. If the item ties with another, the insertion pauses. |
+| `insert(item, value, stamp)` | Stores a value. If the item ties with another, the insertion pauses. A `stamp` is always optional. |
 | `next_request()` | Returns an `item` and a `stage` that a paused insertion needs, or none. |
-| `lookup(item)` | Takes a step toward finding an equal stored item. It returns `:needs(request)`, `:waiting` for a request that's already out, or `:done` with `:equal_to(other)`, `:distinct` or `:unreadable`. |
+| `lookup(item, stamp)` | Takes a step toward finding an equal stored item. It returns `:needs(request)`, `:waiting` for a request that's already out, or `:done` with `:equal_to(other)`, `:distinct` or `:unreadable`. |
 | `answer(request, feature)` | Gives the map a feature. It returns false if the request isn't pending. |
 | `set_aside(request)` | Says that the feature can't be read. The others go on without that item. |
-| `settle(read)`, `insert_with(item, value, read)`, `lookup_with(item, read)` | Answer the requests with a closure, which returns none for what it can't read. |
-| `mark_changed(item)` | Forgets the item's answers, and gives an unreadable item another try. |
+| `settle(read)`, `insert_with(item, value, read, stamp)`, `lookup_with(item, read, stamp)` | Answer the requests with a closure, which returns none for what it can't read. |
+| `mark_changed(item)` | Forgets the item's answers and stamp, and gives an unreadable item another try. |
 | `remove(item)` | Forgets the item altogether, and returns its value. |
 | `groups()`, `equals_of(item)` | Return the equal items. They fail with `Unsettled` if more answers could add to them. |
-| `costs()`, `costs_by(cost_of)` | Return the cost `spent`, `avoided` and `unresolved`, by the stages' costs or by your own for each item. |
+| `costs()`, `costs_by(cost_of)` | Return the cost `spent`, `reused`, `avoided` and `unresolved`, by the stages' costs or by your own for each item. |
+| `save(label, keep_unseen)` | Returns a record, settled or not. It carries forward the saved items that never came, unless you pass `keep_unseen: false`. |
+| `from_record(stage_costs, label, record, id)` | Makes an empty map that can reuse the record's answers. The costs may differ. It fails with a `Refusal`, which is `:other_label`, `:other_stage_count` or `:damaged`. |
 | `get(item)`, `feature(item, stage)`, `items()`, `size`, `unreadable_items()`, `is_set_aside(item)`, `pending_requests()`, `is_pending(request)` | Say what the map holds, and ask for nothing. |
 
 - To work in parallel, take several requests and answer them in any order.
@@ -68,21 +132,26 @@ it with `stet build demo/main.stet -o tmp/demo`, and run `tmp/demo FOLDER`.
   replaces one whose requests are still out.
 - A closure that fails sets its item aside, even for a passing cause such as a timeout. If you catch
   the failure and carry on, the results leave that item out until you call `mark_changed`.
-- The map can't see that an item has changed. Call `mark_changed`, even for an item that you've only
-  looked up, since its answers are remembered too. They take memory until you `remove` it.
+- The map can't see that an item has changed. Give it a new stamp or call `mark_changed`, even for
+  an item that you've only looked up, since its answers are remembered too. They take memory until
+  you `remove` it.
 - Items are only as equal as their features say. If the last is a hash, choose one that won't
   collide.
-- The map keeps two copies of a feature, which the items that tie on it share. So give it a hash of
-  a large file, and not the contents.
+- The map keeps two copies of a feature, which the items that tie on it share, and a record has one
+  for each item. So give it a hash of a large file, and not the contents.
 
 Making or answering a request takes the same time however large the map or the ladder is. A step of
 a lookup does a binary search for each stage at which other items branch off. Inserting, changing,
 removing or setting aside an item takes time in proportion to its answers. A million numbers with
-three stages took 2 to 4 seconds to insert, group and remove, in at most 600 MB. Two that tied on
+three stages took 2 to 4 seconds to insert, group and remove, in at most 650 MB. Two that tied on
 200,000 stages took a quarter of a second.
 
+Saving and starting take time in proportion to the items and their answers. For those million, it
+took under 6 seconds and 900 MB to settle them, save and start twice, and reuse every answer.
+
 ## What's proved
-Here the *others* are the stored items that haven't been set aside.
+Here the *others* are the stored items that haven't been set aside, and giving an item a new stamp
+counts as marking it changed.
 
 **Equal items**
 - Items that `lookup`, `groups` or `equals_of` calls equal have an answer for every stage, and the
@@ -100,7 +169,8 @@ Here the *others* are the stored items that haven't been set aside.
 - `lookup` requests nothing once it knows of an equal item.
 - `next_request` returns none exactly when every stored, readable item that ties has a request out.
   `lookup` waits only if it needs the answer to a request that's out.
-- No feature is requested twice, unless its item was marked changed or removed in between.
+- No feature is requested twice, or once it has been reused, unless its item was marked changed or
+  removed in between.
 - Marking an item changed or removing it forgets its answers and no other item's. An answer to a
   request from before then is never accepted, and nor is a request from a map with another id.
 - A feature is freed once no item has it as an answer.
@@ -122,11 +192,26 @@ Here the *others* are the stored items that haven't been set aside.
 - `items`, `unreadable_items` and `pending_requests` list just what they should. `insert` and
   `remove` return the item's old value, and `size` changes only as an item is added or removed.
 
+**Stamps and records**
+- An item has the last stamp that it was given, until it's marked changed or removed. Giving it the
+  same one, or none, forgets none of its answers.
+- A saved answer is used only for the same item with the same stamp, and then all of its saved
+  answers are. Once an item has been inserted, looked up, marked changed or removed, none are left
+  for it to take.
+- A record has the stamp and answers of just the stamped items, and of the saved ones that never
+  came unless you leave them out. A map that starts from it knows no item, and has just those saved.
+  This rests on `save` reading its own bytes back, which it checks on every call.
+- Start from the record of any map, insert any items and settle it. If each item whose stamp is the
+  same still has the features that were saved, two items are in one group exactly when they would be
+  in a new map (proved.stet).
+- No bytes make `from_record` panic, for the two kinds of map below. If one of your types is read by
+  code of your own, that's up to you.
+
 **Costs**
-- `spent` is the cost of just the features that were requested, for the items that the map knows
-  now, each since its last change. `avoided` is that of the remaining stages of each readable item
-  that has been told apart from the others, and `unresolved` is all the rest. That goes for `costs`
-  and `costs_by`.
+- `spent` is the cost of just the features that this map requested, and `reused` of those that it
+  took from a record, for the items that it knows now, each since its last change. `avoided` is that
+  of the remaining stages of each readable item that has been told apart from the others, and
+  `unresolved` is all the rest. That goes for `costs` and `costs_by`.
 
 ### Where the proofs stop
 - They're checked for Int items with Int features, for Text items whose features are lists of Text,
@@ -138,16 +223,18 @@ Here the *others* are the stored items that haven't been set aside.
   `lookup_with` and `insert_with`, those include one that reads from any table of features and
   failures. What's said under Closures isn't proved for one that uses a port, as reading a file
   does, or whose result changes from call to call.
-- They take your word for each feature, and for when an item has changed. They say nothing about
-  giving a request to another map with the same id.
+- They take your word for each feature and stamp, and for when an item has changed. They say
+  nothing about giving a request to another map with the same id.
 
 ## What's only tested
 - That a closure is called just once for each request, and that its failure reaches the caller.
 - That a call with a closure makes only the requests that `next_request` or `lookup` would. For
   example, it asks nothing for the sake of an item that it has just set aside.
 - The order of the lists, and that they repeat nothing, which is only proved for `groups`.
-- That no call panics, and the speed.
+- That a record is refused for damage, its label or its stages, and for the right one of those.
+- That no other call panics, and the speed.
+- The demo's own code, including that an interrupted run leaves its record usable.
 
 The main test compares the map with a plain model, over random calls with many requests out at once,
-closures that fail, and ladders of up to 70 stages. That a map has at least one stage, and that no
-cost is negative, is checked at run time.
+closures that fail, stamps, fresh starts from records, and ladders of up to 70 stages. That a map
+has at least one stage, and that no cost is negative, is checked at run time.

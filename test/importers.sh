@@ -19,9 +19,17 @@ try_program() (
   [ "$printed" = "$2" ] || { echo "$1 printed: $printed"; exit 1; }
 )
 
-sed -n '/^```stet$/,/^```$/p' README.md | grep -v '^```' | try_program readme "stone = notes
+# Prints the README's example number $1.
+example() {
+  awk -v wanted="$1" '/^```/ { inside = /stet/ && ++count == wanted; next } inside' README.md
+}
+
+example 1 | try_program readme "stone = notes
 avoided 40
 cat is on page 1"
+
+example 2 | try_program two_runs "spent 42, reused 0
+spent 21, reused 21"
 
 try_program every_call "numbers texts tuples records" <<'END'
 import local/costlymap { CostlyMap, Costs }
@@ -30,7 +38,7 @@ type Part = size(Int) | bytes(List<u8>)
 data Photo { name: Text, year: Int }
 data Unreachable {}
 
-// Makes every call, with a closure that edits, uses a port and may fail.
+// Makes every call that needs no bytes, with a closure that edits, uses a port and may fail.
 fn make_every_call<Item: Key + Copy + Owned, Feature: Key + Copy + Owned, Value: Copy + Owned>(
   a: Item,
   b: Item,
