@@ -1,10 +1,11 @@
 # Notes
 
 ## Open questions
-- **May `Costs` gain its fourth total as a field?** Here it has, as `reused`. But programs that use
-  no record should build as before, and one that takes a `Costs` apart by naming its three fields
-  now has to add `..`. One that prints a whole `Costs` shows the new field too. The alternative is a
-  separate call for that total, which would leave three that no longer add up to the whole.
+- **What becomes of a request that's out when its item is renamed?** The ticket doesn't say. Here it
+  stays pending, and its answer goes to the item under its new name, since asking again would break
+  rule 3, and dropping it rule 6. So a caller has to answer it for the item that moved, and not for
+  whatever has the old name now. One that can't be sure which it read calls `mark_changed` on the
+  new name. The alternative is to withdraw the request, and make that an exception to rule 3.
 
 ## Rules that must always hold
 1. Two items are called equal only after every stage agrees.
@@ -20,12 +21,20 @@
 10. If stamps change whenever items do, and every item is readable, starting from a record never
     changes the groups that I end up with.
 11. A record is taken whole or refused whole, and no bytes cause a panic.
+12. A rename never changes which items are equal, apart from removing the one that it replaces.
+13. A renamed item has its own answers, and none of the replaced item's.
 
 ## Other rules
 - Inserting an item again replaces its value and nothing else. It isn't a change, unless it
   comes with a stamp other than the one that it has, even its first.
 - Giving no stamp leaves an item's stamp alone. `mark_changed` and `remove` drop it.
 - Removing an item counts as a change, so it's asked afresh if it comes back.
+- A renamed item is the same item, whether it's stored, only looked up, or saved and yet to come. It
+  keeps all that it had, and its old name is free. Whatever had the new name is removed.
+- Renaming a name that's none of those three changes nothing, and says so. Renaming an item to its
+  own name succeeds, and changes nothing.
+- A request that's out follows its item through a rename, and `pending_requests` lists it under the
+  new name. One for the replaced item is withdrawn.
 - Equal items each keep their own value. A group has at least two items.
 - Lists of items are in the order of insertion, and groups in the order of their first items.
 - A lookup never finds the item itself. It stops at the first equal item that it knows of, which
@@ -51,3 +60,4 @@
 - In the demo, a file that hasn't changed keeps its saved answers, even if it can no longer be read.
 - The demo exits with 2, and leaves the record untouched, if it's refused or can't be read. If the
   new record can't be saved, it still prints its results, and exits with 1.
+- The demo writes nothing but its record.
