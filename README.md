@@ -105,7 +105,8 @@ asked for 0 bytes, reused 6048, and avoided 10
 
 It knows files by their full paths, and stamps them with their size and exact modification time. It
 starts from the record if one is there, and then replaces it in one step, leaving out the files that
-it didn't find. If the record is refused, it leaves it untouched and exits with 2.
+it didn't find. If the record is refused, it leaves it untouched and exits with 2. The record is all
+that it writes, as `stet needs demo/main.stet` shows.
 
 ## Calls
 | Call | What it does |

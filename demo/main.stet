@@ -106,9 +106,11 @@ fn search(folder: Path, record_path: Path?) -> u8 {
 }
 
 fn main() -> u8 {
-  match Env.args() {
-    [folder] => search("{folder}", none)
-    [folder, record] => search("{folder}", "{record}")
-    else => io.report(2, "usage: demo FOLDER [RECORD]")
-  }
+  args = Env.args()
+  if args.size is not 1..=2 { return io.report(2, "usage: demo FOLDER [RECORD]") }
+
+  // With a second call of `search` that passes none, `stet needs` would lose track of this path,
+  // and list the folder as written too.
+  record_path: Path? = if args.size == 2 { "{args[1]}" } else { none }
+  search("{args[0]}", record_path)
 }

@@ -28,6 +28,11 @@ test "a file that can't be read is skipped, and shows in the exit code" {
   expect Console.out.utf8_lossy() == "heron = old/heron\nasked for 14096 bytes, and avoided 96024\n"
 }
 
+test "too few or too many arguments are refused" {
+  Env.arguments = each<List<Text>>([], ["photos", "record", "more"])
+  expect main() == 2 and Console.out.is_empty() and not io.exists("record")
+}
+
 // Makes a folder with a pair of 2,000 bytes each, and a file of 5.
 fn make_pair() {
   io.make_folders("pair")
