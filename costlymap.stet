@@ -229,6 +229,19 @@ pub fn CostlyMap.remove(edit self, item: Item) -> ignorable Value? {
   stored.value
 }
 
+// Gives an item another name, and removes whatever had that one. The item keeps all that it had,
+// whether it's stored, only looked up, or saved and yet to come. Returns false, and changes
+// nothing, if `from` is none of those.
+pub fn CostlyMap.rename(edit self, from: Item, to: Item) -> ignorable Bool {
+  if not @roster.entries.has(from) and not @saved.has(from) { return false }
+  if from == to { return true }
+
+  _ = @remove(to)
+  if @saved.swap_remove(from) is some(saved) { @saved[to] = saved }
+  if @roster.remove(from) is some(entry) { @roster.add(to, entry) }
+  true
+}
+
 fn CostlyMap.forget(edit self, item: Item) -> Stored<Value>? {
   claim not @knows(item) and @saved_for(item) is none and @differs_only_at(item, old self)
   claim identical(

@@ -325,6 +325,7 @@ test "a value needn't be one that can be copied" {
   expect map.insert("cat", Token { number: 2 })?.number == 1
   map.mark_changed("cat")
   expect CostlyMap<Text, u8, Token>.from_record([1], "", map.save("")).size == 0
+  expect map.rename("cat", "cow") and map.rename("cow", "cat")
   expect map.get("cat")?.number == 2 and map.remove("cat")?.number == 2
 }
 

@@ -1,0 +1,139 @@
+// The cases of the ticket "Rename an item without reading it again".
+import costlymap { CostlyMap, Costs }
+
+// An item is a letter, and its key is three more.
+type Letters = CostlyMap<Text, u8, Int>
+type Keys = Map<Text, Text>
+
+const costs: List<costlymap.Cost> = [1, 10, 100]
+const first_costs = Costs { spent: 234, avoided: 210 }
+
+// The key of e is that of a, since that's what these tests rename to it.
+const first_keys =
+  Keys.of_pairs([("a", "5xp"), ("b", "5xp"), ("c", "5yq"), ("d", "7zr"), ("e", "5xp")])
+
+// Inserts the items with the values 1, 2 and so on.
+fn insert_each(edit map: Letters, items: Str) {
+  for at, item in items.words().list() { map.insert(item, at + 1, stamp: "1") }
+}
+
+// Settles the map, and returns its requests in alphabetical order, as in "a0 a1 b0".
+fn settle(edit map: Letters, keys: Keys = first_keys) -> ignorable Text {
+  var asked = List<Text>()
+  map.settle((item, stage) => {
+    asked.push("{item}{stage}")
+    keys[item][stage]
+  })
+
+  asked.sorted().join(" ")
+}
+
+fn first_map() -> Letters {
+  var map = Letters.new(costs)
+  insert_each(edit map, "a b c d")
+  settle(edit map)
+  expect map.costs() == first_costs
+  map
+}
+
+fn restart(map: Letters) -> Letters { Letters.from_record(costs, "v1", map.save("v1")) }
+
+test "a renamed item keeps its place, its value, its answers and its costs" {
+  var map = first_map()
+  expect map.rename("a", "e") and map.items() == ["e", "b", "c", "d"]
+  expect map.get("e") == 1 and map.get("a") is none
+  expect settle(edit map) == "" and map.groups() == [["e", "b"]] and map.costs() == first_costs
+}
+
+test "whatever had the new name is removed" {
+  var map = first_map()
+  expect map.rename("c", "b") and map.items() == ["a", "b", "d"] and map.size == 3
+  expect map.get("b") == 3
+  expect map.feature("b", 0) == '5' and map.feature("b", 1) == 'y' and map.feature("b", 2) is none
+  expect settle(edit map) == "" and map.groups().is_empty()
+  expect map.costs() == Costs { spent: 123, avoided: 210 }
+}
+
+test "renaming an unknown name, or an item to its own name, changes nothing" {
+  var map = first_map()
+  (from, to) = each(("e", "a"), ("a", "a"), ("e", "e"))
+  expect map.rename(from, to) == (from == "a")
+  expect map.items() == ["a", "b", "c", "d"]
+  expect map.items().filter_map(item => map.get(item)) == [1, 2, 3, 4]
+  expect map.groups() == [["a", "b"]] and map.costs() == first_costs
+}
+
+test "the old name is free for another item" {
+  var map = first_map(), keys = copy first_keys
+  map.rename("a", "e")
+  keys["a"] = "7zr"
+  insert_each(edit map, "a")
+  expect settle(edit map, keys) == "a0 a1 a2 d1 d2" and map.groups() == [["e", "b"], ["d", "a"]]
+  expect map.costs() == Costs { spent: 455, avoided: 100 }
+}
+
+test "a record has a renamed item under its new name alone" {
+  var map = first_map()
+  map.rename("a", "e")
+
+  var next = restart(map)
+  insert_each(edit next, "e b c d")
+  expect settle(edit next) == "" and next.costs() == Costs { reused: 234, avoided: 210 }
+
+  next = restart(map)
+  insert_each(edit next, "a b c d")
+  expect settle(edit next) == "a0 a1 a2"
+  expect next.costs() == Costs { spent: 111, reused: 123, avoided: 210 }
+}
+
+test "a saved item can be renamed before it comes" {
+  var map = restart(first_map())
+  expect map.rename("a", "e") and map.size == 0
+  if each(true, false) { map = restart(map) }
+  insert_each(edit map, "e b c d")
+  expect settle(edit map) == "" and map.groups() == [["e", "b"]] and map.costs().reused == 234
+}
+
+test "a saved item that's renamed still has to come with its saved stamp" {
+  var map = restart(first_map())
+  map.rename("a", "e")
+  map.insert("e", 1, stamp: "2")
+  insert_each(edit map, "b c d")
+  expect settle(edit map) == "e0 e1 e2"
+}
+
+test "a saved item can replace a stored one, or be replaced by it" {
+  var map = restart(first_map())
+  insert_each(edit map, "a")
+  if each(true, false) {
+    expect map.rename("c", "a") and map.size == 0 and map.get("a") is none
+    insert_each(edit map, "a")
+    expect map.feature("a", 1) == 'y' and map.feature("a", 2) is none
+  } else {
+    expect map.rename("a", "c") and map.items() == ["c"]
+    insert_each(edit map, "c")
+    expect map.feature("c", 1) == 'x' and map.feature("c", 2) == 'p'
+  }
+}
+
+test "an item that was set aside still is" {
+  var map = Letters.new(costs)
+  insert_each(edit map, "a b")
+  while map.next_request() is not none {}
+  for request in map.pending_requests() {
+    if request.item == "a" { map.answer(request, '5') } else { map.set_aside(request) }
+  }
+
+  expect map.rename("b", "e") and map.unreadable_items() == ["e"] and settle(edit map) == ""
+  map.mark_changed("e")
+  settle(edit map)
+  expect map.groups() == [["a", "e"]]
+}
+
+test "an item that was only looked up still isn't stored" {
+  var map = first_map()
+  _ = map.lookup_with("f", (_, stage) => "5xp"[stage])
+  expect map.rename("f", "g") and map.size == 4
+  map.insert("g", 5)
+  expect settle(edit map) == "" and map.groups() == [["a", "b", "g"]]
+}
