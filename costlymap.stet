@@ -18,7 +18,8 @@ import ./roster { Entry, Roster, Stored }
 pub type Cost = Int where it >= 0
 
 // Asks the caller for `item`'s feature at `stage`, which counts from 0. Give it back only to the
-// map that made it. Another map is only sure to refuse it if their ids differ.
+// map that made it. Another map is only sure to refuse it if their ids differ. If the item is
+// renamed, this still has its old name, and is still about that item.
 pub type Request<Item: Key + Copy + Owned> {
   pub readonly item: Item,
   pub readonly stage: Size,
@@ -59,6 +60,10 @@ pub type CostlyMap<Item: Key + Copy + Owned, Feature: Key + Copy + Owned, Value:
   prefixes: Prefixes<Feature>,
   roster: Roster<Item, Value>,
   saved: Map<Item, Saved<Feature>> = Map(),  // A record's items, each until it comes.
+
+  // For each request that's out while its item is renamed, its ticket and the item's name now.
+  renamed: Map<Size, Item> = Map(),
+
   next_ticket: Size = 0,
   next_arrival: Size = 0,
 }
@@ -232,13 +237,20 @@ pub fn CostlyMap.remove(edit self, item: Item) -> ignorable Value? {
 // Gives an item another name, and removes whatever had that one. The item keeps all that it had,
 // whether it's stored, only looked up, or saved and yet to come. Returns false, and changes
 // nothing, if `from` is none of those.
+//
+// A request that's out for the item stays pending. Answer it for this item, and not for whatever
+// has the old name now. If you can't be sure which was read, call `mark_changed(to)`.
 pub fn CostlyMap.rename(edit self, from: Item, to: Item) -> ignorable Bool {
   if not @roster.entries.has(from) and not @saved.has(from) { return false }
   if from == to { return true }
 
   _ = @remove(to)
   if @saved.swap_remove(from) is some(saved) { @saved[to] = saved }
-  if @roster.remove(from) is some(entry) { @roster.add(to, entry) }
+  if @roster.remove(from) is some(entry) {
+    if entry.status is :asked(ticket) { @renamed[ticket] = to }
+    @roster.add(to, entry)
+  }
+
   true
 }
 
@@ -251,6 +263,8 @@ fn CostlyMap.forget(edit self, item: Item) -> Stored<Value>? {
 
   @saved.swap_remove(item)
   entry = try @roster.remove(item)
+  if entry.status is :asked(ticket) { @renamed.swap_remove(ticket) }
+
   spec before = @prefixes
   for at in 1..entry.path.size {
     invariant @prefixes.keeps_all_of(before)
@@ -352,12 +366,18 @@ fn CostlyMap.ask(edit self, take item: Item) -> Request<Item> {
 // Whether the map would still accept an answer to this request.
 pub fn CostlyMap.is_pending(self, request: Request<Item>) -> Bool {
   request.map_id == @id
-    and @roster.entries.get(request.item) is some(entry)
+    and @roster.entries.get(@item_of(request)) is some(entry)
     and entry.status == :asked(request.ticket)
     and entry.known().length == request.stage
 }
 
-// Returns the requests that are out, oldest first, for a caller that has lost track of them.
+// Returns the name that a pending request's item has now.
+fn CostlyMap.item_of(self, request: Request<Item>) -> read Item {
+  @renamed.get(request.ticket) else request.item
+}
+
+// Returns the requests that are out, oldest first, for a caller that has lost track of them. Each
+// has the name that its item has now.
 pub fn CostlyMap.pending_requests(self) -> List<Request<Item>> {
   claim every request: Request<Item> { result.has(request) == @is_pending(request) }
 
@@ -390,8 +410,10 @@ pub fn CostlyMap.answer(
   }
 
   if not @is_pending(request) { return false }
-  known = @prefixes.extend(@roster.entries[request.item].known(), feature)
-  @roster.note_answer(request.item, known)
+  new_name = @renamed.swap_remove(request.ticket)
+  item = new_name else request.item
+  known = @prefixes.extend(@roster.entries[item].known(), feature)
+  @roster.note_answer(item, known)
   true
 }
 
@@ -410,9 +432,11 @@ pub fn CostlyMap.set_aside(edit self, request: Request<Item>) -> ignorable Bool 
   }
 
   if not @is_pending(request) { return false }
-  var entry = @roster.remove(request.item) else panic("a pending request has an entry")
+  new_name = @renamed.swap_remove(request.ticket)
+  item = new_name else request.item
+  var entry = @roster.remove(item) else panic("a pending request has an entry")
   entry.status = :unreadable
-  @roster.add(request.item, entry)
+  @roster.add(item, entry)
   true
 }
 

@@ -317,6 +317,70 @@ test "a request that was dropped can be found again" {
   expect map.pending_requests().is_empty() and map.groups().is_empty()
 }
 
+// Returns a request for this very word, in a map where it has to be asked for its first letter.
+fn request_for(edit map: Words, word: Str) -> Request<Text> {
+  :needs(request) = map.lookup(word) else panic("no request")
+  expect request.item == word
+  request
+}
+
+test "a request follows its item through renames, and isn't made again" {
+  var map = map_of(["cat", "cats"])
+  request = request_for(edit map, "cat")
+  before = map.costs()
+  map.rename("cat", "kitten")
+  map.rename("kitten", "cattle")
+  expect map.is_pending(request) and map.costs() == before
+
+  [listed] = map.pending_requests() else panic("one request is out")
+  expect listed.item == "cattle" and listed.stage == 0
+  (first, second) = each((request, listed), (listed, request))
+  expect reply(edit map, first) and not reply(edit map, second) and map.renamed.is_empty()
+  expect answer_all(edit map) == "cats0 cats1 cats2 cattle1 cattle2"
+  expect map.groups() == [["cattle", "cats"]]
+}
+
+test "a request from before a rename isn't for the next item to have the old name" {
+  var map = map_of(["cat", "dog"])
+  earlier = request_for(edit map, "cat")
+  map.rename("cat", "kitten")
+  map.insert("cat", 2)
+  later = request_for(edit map, "cat")
+
+  if each(true, false) {
+    expect map.answer(earlier, 'k') and map.feature("kitten", 0) == 'k'
+  } else {
+    expect map.set_aside(earlier) and map.unreadable_items() == ["kitten"]
+  }
+
+  expect map.feature("cat", 0) is none and map.pending_requests() == [later]
+  expect map.renamed.is_empty()
+}
+
+test "a request for the item that a rename replaces is refused" {
+  var map = map_of(["cat", "dog"])
+  (kept, replaced) = (request_for(edit map, "cat"), request_for(edit map, "dog"))
+  map.rename("cat", "dog")
+  expect not map.answer(replaced, 'd') and not map.set_aside(replaced)
+  expect reply(edit map, kept) and map.feature("dog", 0) == 'c'
+}
+
+test "a renamed item's request is withdrawn by what happens to its new name, and not its old" {
+  var map = map_of(["cat", "dog"])
+  request = request_for(edit map, "cat")
+  map.rename("cat", "kitten")
+
+  name = each("cat", "kitten")
+  match each(0..4) {
+    0 => map.mark_changed(name)
+    1 => map.remove(name)
+    2 => map.insert(name, 2, stamp: "1")
+    else => map.rename("dog", name)
+  }
+
+  expect reply(edit map, request) == (name == "cat") and map.renamed.is_empty()
+}
+
 unique type Token { number: Int }
 
 test "a value needn't be one that can be copied" {
