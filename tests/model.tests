@@ -26,8 +26,9 @@ data Told {
   saved: (Stamp, List<Int>)? = none,
 }
 
-// A request stays on the list after it's spent, so that a later step can try it again.
-data Issued { request: Request<Int>, is_live: Bool }
+// A request stays on the list after it's spent, so that a later step can try it again. `item` is
+// the name that its item has now.
+data Issued { request: Request<Int>, item: Int, is_live: Bool }
 
 type Model { stage_count: Size, told: List<Told>, stored: List<Int> = [] }
 type World { map: CostlyMap<Int, Int, Int>, model: Model, issued: List<Issued> = [], id: Int = 0 }
@@ -176,6 +177,7 @@ type Step =
   | lookup(Item, Stamp?)
   | mark_changed(Item)
   | remove(Item)
+  | rename(from: Item, to: Item)
   | next_request
   | answer(u8, Feature)
   | set_aside(u8)
@@ -190,6 +192,7 @@ fn World.take_step(edit self, step: Step) {
     :lookup(item, stamp) => @lookup(item, stamp)
     :mark_changed(item) => @mark_changed(item)
     :remove(item) => @remove(item)
+    :rename(from, to) => @rename(from, to)
     :next_request => @next_request()
     :answer(back, feature) => if back < @issued.size { @reply(@issued.size - 1 - back, feature) }
     :set_aside(back) => if back < @issued.size { @reply(@issued.size - 1 - back, none) }
@@ -248,16 +251,32 @@ fn World.remove(edit self, item: Int) {
   @start_over(item, none)
 }
 
+fn World.rename(edit self, from: Int, to: Int) {
+  told = @model.told[from]
+  exists = told.value is not none or told.was_looked_up or told.saved is not none
+  expect @map.rename(from, to) == exists
+  if not exists or from == to { return }
+
+  @model.stored.retain(other => other != to)
+  @start_over(to, none)
+
+  @model.told.swap(from, to)
+  if @model.stored.find(from) is some(place) { @model.stored[place] = to }
+  for edit issued in @issued {
+    if issued.item == from { issued.item = to }
+  }
+}
+
 fn World.start_over(edit self, item: Int, value: Int?) {
   @model.told[item] = Told { value }
   for edit issued in @issued {
-    if issued.request.item == item { issued.is_live = false }
+    if issued.item == item { issued.is_live = false }
   }
 }
 
 fn World.note(edit self, request: Request<Int>) {
   @model.note_request(request.item, request.stage)
-  @issued.push(Issued { request, is_live: true })
+  @issued.push(Issued { request, item: request.item, is_live: true })
 }
 
 fn World.next_request(edit self) {
@@ -338,15 +357,21 @@ fn World.reply(edit self, at: Size, feature: Int?) {
   if not is_accepted { return }
 
   @issued[at].is_live = false
-  @model.note_reply(request.item, feature)
+  @model.note_reply(@issued[at].item, feature)
 }
 
 fn World.compare(self) {
   expect @map.items() == @model.stored and @map.size == @model.stored.size
   expect @map.costs() == @model.costs()
   expect @map.unreadable_items() == @model.stored.filter(item => @model.told[item].is_unreadable)
-  expect @map.pending_requests()
-    == @issued.filter(issued => issued.is_live).map(live => live.request)
+
+  (pending, live) = (@map.pending_requests(), @issued.filter(issued => issued.is_live))
+  expect pending.map(request => (request.item, request.stage))
+    == live.map(issued => (issued.item, issued.request.stage))
+  for at, issued in live {
+    expect @map.is_pending(pending[at])
+    if issued.item == issued.request.item { expect pending[at] == issued.request }
+  }
 
   if @model.readable().all(item => @model.is_settled(item)) {
     expect @map.groups() == @model.groups()
@@ -471,6 +496,27 @@ test "the map agrees with the model when it's often saved and started again" {
   }
 
   expect has_reused
+  world.finish()
+}
+
+test "the map agrees with the model when items are often renamed" {
+  set_time_limit(120s)
+  var rng = random.new(u64(each(0..10))), world = World.new(each(1..=4)), has_moved_request = false
+  for _ in 0..300 {
+    world.take_step(match rng.below(32) {
+      0 => :restart(rng.below(4) > 0)
+      1..=5 => :rename(rng.below(few_items), rng.below(few_items))
+      6..=11 => :insert(rng.below(few_items), rng.below(100), Stamp.first)
+      12..=16 => busy_step_with_closures(edit rng)
+      else => busy_step(edit rng)
+    })
+
+    if world.issued.any(issued => issued.is_live and issued.item != issued.request.item) {
+      has_moved_request = true
+    }
+  }
+
+  expect has_moved_request
   world.finish()
 }
 

@@ -1,4 +1,4 @@
-// Several workers share one map, while other tasks change the items that they're reading.
+// Several workers share one map, while other tasks change or rename the items that they're reading.
 import costlymap { CostlyMap, Request }
 import sim
 import tasks
@@ -6,7 +6,7 @@ import tasks
 // An item is a position in `words`, and its features are that word's letters. A ? can't be read.
 type Shelf { words: List<Text>, map: CostlyMap<Int, u8, ()>, asked: Set<(Int, Size)> = Set() }
 
-shared port Words = Shelf { next_request, letter, reply, rewrite, groups }
+shared port Words = Shelf { next_request, letter, reply, rewrite, rename, groups }
 
 fn Shelf.new(take words: List<Text>) -> Shelf {
   var map = CostlyMap<Int, u8, ()>.new([1, 10, 100])
@@ -30,6 +30,16 @@ fn Shelf.rewrite(edit self, item: Int, word: Str) {
   @words[item] = word
   @map.mark_changed(item)
   @asked.retain(((other, _)) => other != item)
+}
+
+// The word stays at its old position too, for a worker that's about to read it there.
+fn Shelf.rename(edit self, from: Int, to: Int) {
+  @words[to] = @words[from]
+  expect @map.rename(from, to)
+  for stage in 0..3 {
+    @asked.swap_remove((to, stage))
+    if @asked.swap_remove((from, stage)) { @asked.add((to, stage)) }
+  }
 }
 
 fn Shelf.groups(self) -> List<List<Int>>? {
@@ -57,4 +67,19 @@ test "workers that share a map group the items as they finally are"
   })
 
   expect Words.groups() == [[0, 3], [1, 5], [4, 6]]
+}
+
+fn rename_later(from: Int, to: Int) {
+  _ = tasks.sleep(Duration.from_ms(Sim.below(30)))
+  Words.rename(from, to)
+  work()
+}
+
+test "workers are never asked twice for an item that's renamed, and it keeps its own answers"
+    with Words = Shelf.new(["cat", "cat", "dog", "dog", "dot", "ca?", "dot"]) {
+  simulate(() => {
+    _ = tasks.all(work, work, work, () => rename_later(0, 4), () => rename_later(3, 5))
+  })
+
+  expect Words.groups() == [[4, 1], [2, 5]]
 }
