@@ -73,6 +73,8 @@ fn make_every_call<Item: Key + Copy + Owned, Feature: Key + Copy + Owned, Value:
     and map.feature(a, 1) == feature
     and map.costs() == Costs { spent: 22 }
     and map.costs_by((_, _) => 1) == Costs { spent: 4 }
+    and map.rename(a, b)
+    and map.items() == [b]
 }
 
 fn main() {

@@ -1,5 +1,5 @@
 // Runs large maps of the shapes that would show any work that grows with the square of their size.
-import costlymap { CostlyMap, Costs }
+import costlymap { CostlyMap, Costs, Request }
 
 const item_count = 1_000_000
 
@@ -67,6 +67,38 @@ fn run_records(count: Size, stage_count: Size) {
   if map.costs() != Costs { reused: count * stage_count } { panic("some answers weren't reused") }
 }
 
+// Adds `count` to each name from `first` on, and returns how long that took.
+fn rename_all(edit map: Numbers, first: Int, count: Size) -> Duration {
+  start = Clock.monotonic()
+  for item in first..first + count {
+    if not map.rename(item, item + count) { panic("an item wasn't renamed") }
+  }
+
+  Clock.monotonic() - start
+}
+
+// Renames every item while it has a request out, then once it's settled, and then in a record.
+fn run_renames(count: Size, stage_count: Size) {
+  costs = List<costlymap.Cost>.filled(stage_count, 1)
+  var map = Numbers.new(costs), requests = List<Request<Int>>()
+  for item in 0..count { map.insert(item, (), stamp: "1") }
+  while map.next_request() is some(request) { requests.push(request) }
+  asked = rename_all(edit map, 0, count)
+
+  for request in requests { map.answer(request, 0) }
+  map.settle((_, _) => 0)
+  settled = rename_all(edit map, count, count)
+  if map.groups() != [List.filled_by(count, at => 2 * count + at)] { panic("wrong groups") }
+  if map.costs() != Costs { spent: count * stage_count } { panic("wrong number of requests") }
+
+  map = Numbers.from_record(costs, "equal", map.save("equal"))
+  saved = rename_all(edit map, 2 * count, count)
+  for item in 3 * count..4 * count { map.insert(item, (), stamp: "1") }
+  if map.costs() != Costs { reused: count * stage_count } { panic("some answers weren't reused") }
+
+  Console.print("renaming {count} items: {asked} asked, {settled} settled, {saved} saved")
+}
+
 fn main() {
   for shape in Shape.all {
     for pace in Pace.all {
@@ -80,6 +112,7 @@ fn main() {
     start = Clock.monotonic()
     run_records(count, stage_count)
     Console.print("records of {count} items: {(Clock.monotonic() - start).ms()} ms")
+    run_renames(count, stage_count)
   }
 
   start = Clock.monotonic()
