@@ -79,35 +79,54 @@ pub type CostlyMap<Item: Key + Copy + Owned, Feature: Key + Copy + Owned, Value:
     prefix.length == 0 or @prefixes.holder_count(prefix) == @roster.holder_count(prefix)
   }
 
-  // These claims make exceptions for an item whose stamp has changed. The calls that can change one
-  // each say whose does, and when.
-  claim every pub method except [insert, insert_with, lookup, lookup_with, mark_changed, remove] {
-    @keeps_stamps_of(old self)
+  // No two requests share a ticket, and a new name is kept only while its request is out.
+  claim every _, entry in @roster.entries {
+    if entry.status is :asked(ticket) { ticket < @next_ticket }
+  }
+  claim every a, first in @roster.entries {
+    every b, second in @roster.entries {
+      if first.status is :asked(_) and first.status == second.status { a == b }
+    }
+  }
+  claim every ticket, item in @renamed {
+    @roster.entries.get(item) is some(entry) and entry.status == :asked(ticket)
   }
 
+  // These claims make exceptions for an item whose stamp has changed. The calls that can change one
+  // each say whose does, and when. They go by an item's name, so `rename` has claims of its own.
+  claim every pub method except [
+    insert,
+    insert_with,
+    lookup,
+    lookup_with,
+    mark_changed,
+    remove,
+    rename,
+  ] { @keeps_stamps_of(old self) }
+
   // Only a change or a removal makes the map forget a request or an answer.
-  claim every pub method except [mark_changed, remove] { @remembers_all_of(old self) }
+  claim every pub method except [mark_changed, remove, rename] { @remembers_all_of(old self) }
 
   // No call asks for a feature unless there's a tie to break.
-  claim every pub method { @has_only_asked_about_ties(old self) }
+  claim every pub method except [rename] { @has_only_asked_about_ties(old self) }
 
   // A request that has been answered or withdrawn is never pending again.
-  claim every pub method { @revives_no_request_of(old self) }
+  claim every pub method except [rename] { @revives_no_request_of(old self) }
 
   // Until then it stays pending, whatever other calls come in between.
-  claim every pub method except [answer, set_aside, mark_changed, remove] {
+  claim every pub method except [answer, set_aside, mark_changed, remove, rename] {
     @keeps_requests_of(old self)
   }
 
   // An item is set aside only on the caller's word, and stays so until it's changed or removed.
-  claim every pub method except [set_aside, settle, lookup_with, insert_with] {
+  claim every pub method except [set_aside, settle, lookup_with, insert_with, rename] {
     @sets_aside_no_more_than(old self)
   }
-  claim every pub method except [mark_changed, remove] { @keeps_aside_all_of(old self) }
+  claim every pub method except [mark_changed, remove, rename] { @keeps_aside_all_of(old self) }
 
   // No value is lost on the way, even that of an unreadable item.
-  claim every pub method except [insert, insert_with, remove] { @keeps_values_of(old self) }
-  claim every pub method except [insert, insert_with, remove] { @size == old @size }
+  claim every pub method except [insert, insert_with, remove, rename] { @keeps_values_of(old self) }
+  claim every pub method except [insert, insert_with, remove, rename] { @size == old @size }
 
   claim every pub method { @id == old @id and @stage_costs == old @stage_costs }
 
@@ -164,7 +183,9 @@ fn CostlyMap.note_stamp(edit self, item: Item, stamp: Str?) {
       and entry.status is :idle
       and @answers(item).size == entry.reused_count
   } else {
-    identical(@roster, old @roster) and identical(@prefixes, old @prefixes)
+    identical(@roster, old @roster)
+      and identical(@prefixes, old @prefixes)
+      and identical(@renamed, old @renamed)
   }
 
   claim @keeps_values_of(old self) and @has_requested(none, old self)
@@ -241,6 +262,36 @@ pub fn CostlyMap.remove(edit self, item: Item) -> ignorable Value? {
 // A request that's out for the item stays pending. Answer it for this item, and not for whatever
 // has the old name now. If you can't be sure which was read, call `mark_changed(to)`.
 pub fn CostlyMap.rename(edit self, from: Item, to: Item) -> ignorable Bool {
+  spec has_moved = result and from != to
+
+  claim result == ((old self).knows(from) or (old self).saved_for(from) is not none)
+  claim if not has_moved { identical(self, old self) }
+
+  // The item has all that it had and nothing else, its old name is free, and no other is touched.
+  claim if has_moved {
+    @is_same_item(to, from, old self) and @has_forgotten(from) and not @knows(from)
+  }
+
+  claim every other: Item {
+    other == from or other == to or @is_same_item(other, other, old self)
+  }
+
+  claim @size == old @size - Int(has_moved and (old self).get(to) is not none)
+  claim if has_moved { @has_moved_requests(from, to, old self) }
+
+  // Apart from the one that's replaced, the same items are equal, and the same ones differ.
+  claim if has_moved {
+    every a: Item {
+      every b: Item {
+        (new_a, new_b) = (name_after(a, from, to), name_after(b, from, to))
+        a == to
+          or b == to
+          or (@is_match(new_a, new_b) == (old self).is_match(a, b)
+            and @differ(new_a, new_b) == (old self).differ(a, b))
+      }
+    }
+  }
+
   if not @roster.entries.has(from) and not @saved.has(from) { return false }
   if from == to { return true }
 
@@ -379,7 +430,13 @@ fn CostlyMap.item_of(self, request: Request<Item>) -> read Item {
 // Returns the requests that are out, oldest first, for a caller that has lost track of them. Each
 // has the name that its item has now.
 pub fn CostlyMap.pending_requests(self) -> List<Request<Item>> {
-  claim every request: Request<Item> { result.has(request) == @is_pending(request) }
+  claim every request: Request<Item> {
+    result.has(request) == (@is_pending(request) and request.item == @item_of(request))
+  }
+
+  claim every request: Request<Item> {
+    if @is_pending(request) { result.has(Request { ..request, item: @item_of(request) }) }
+  }
 
   var requests = @roster.entries.filter_map((item, entry) => {
     :asked(ticket) = entry.status else return none
@@ -397,14 +454,16 @@ pub fn CostlyMap.answer(
   request: Request<Item>,
   take feature: Feature,
 ) -> ignorable Bool {
+  spec asked = (old self).item_of(request)
+
   claim result == (old self).is_pending(request) and not @is_pending(request)
   claim if request.map_id != @id { not result }
   claim @roster.unasked_count() == (old @roster).unasked_count()
-  claim @request_count(request.item) == (old self).request_count(request.item)
+  claim @request_count(asked) == (old self).request_count(asked)
   claim if result {
-    @answers(request.item) == (old self).answers(request.item) + [old feature]
-      and @answers(request.item).size == request.stage + 1
-      and @differs_only_at(request.item, old self)
+    @answers(asked) == (old self).answers(asked) + [old feature]
+      and @answers(asked).size == request.stage + 1
+      and @differs_only_at(asked, old self)
   } else {
     identical(self, old self)
   }
@@ -421,12 +480,14 @@ pub fn CostlyMap.answer(
 // comparisons until it's marked changed. Returns false, and changes nothing, if the request is no
 // longer pending.
 pub fn CostlyMap.set_aside(edit self, request: Request<Item>) -> ignorable Bool {
+  spec asked = (old self).item_of(request)
+
   claim result == (old self).is_pending(request) and not @is_pending(request)
   claim if request.map_id != @id { not result }
   claim @roster.unasked_count() == (old @roster).unasked_count()
-  claim @request_count(request.item) == (old self).request_count(request.item)
+  claim @request_count(asked) == (old self).request_count(asked)
   claim if result {
-    @is_set_aside(request.item) and @differs_only_at(request.item, old self)
+    @is_set_aside(asked) and @differs_only_at(asked, old self)
   } else {
     identical(self, old self)
   }
@@ -912,6 +973,7 @@ pub spec fn CostlyMap.has_just_made(
   earlier: CostlyMap<Item, Feature, Value>,
 ) -> Bool {
   @is_pending(request)
+    and @item_of(request) == request.item
     and earlier.next_ticket <= request.ticket < @next_ticket
     and @requests_at_start(request.item, earlier) == request.stage
     and @request_count(request.item) == request.stage + 1
@@ -985,7 +1047,9 @@ pub spec fn CostlyMap.revives_no_request_of(
   earlier: CostlyMap<Item, Feature, Value>,
 ) -> Bool {
   @next_ticket >= earlier.next_ticket and every request: Request<Item> {
-    if request.ticket < earlier.next_ticket and @is_pending(request) { earlier.is_pending(request) }
+    if request.ticket < earlier.next_ticket and @is_pending(request) {
+      earlier.is_pending(request) and @item_of(request) == earlier.item_of(request)
+    }
   }
 }
 
@@ -993,7 +1057,7 @@ pub spec fn CostlyMap.revives_no_request_of(
 // is.
 pub spec fn CostlyMap.keeps_requests_of(self, earlier: CostlyMap<Item, Feature, Value>) -> Bool {
   every request: Request<Item> {
-    if @is_restamped(request.item, earlier) {
+    if @is_restamped(earlier.item_of(request), earlier) {
       not (request.ticket < earlier.next_ticket and @is_pending(request))
     } else {
       @is_pending(request) or not earlier.is_pending(request)
@@ -1005,7 +1069,7 @@ pub spec fn CostlyMap.has_forgotten(self, item: Item) -> Bool {
   @request_count(item) == 0
     and @stamp(item) is none
     and @saved_for(item) is none
-    and every request: Request<Item> { request.item != item or not @is_pending(request) }
+    and every request: Request<Item> { @item_of(request) != item or not @is_pending(request) }
 }
 
 // Every other item has the value, the stamp, the answers and the pending request that it had.
@@ -1019,4 +1083,44 @@ pub spec fn CostlyMap.differs_only_at(
     and every other: Item {
       other == item or identical(@saved_for(other), earlier.saved_for(other))
     }
+    and every ticket: Size {
+      @renamed.get(ticket) == earlier.renamed.get(ticket)
+        or (earlier.renamed.get(ticket) == item and not @renamed.has(ticket))
+    }
+}
+
+pub spec fn name_after<Item: Key + Copy + Owned>(item: Item, from: Item, to: Item) -> Item {
+  if item == from { to } else { item }
+}
+
+// What's now called `item` has just what `was` had: its value, place, stamp, answers, costs and
+// status, or what a record had for it.
+pub spec fn CostlyMap.is_same_item(
+  self,
+  item: Item,
+  was: Item,
+  earlier: CostlyMap<Item, Feature, Value>,
+) -> Bool {
+  identical(@roster.entries.get(item), earlier.roster.entries.get(was))
+    and @answers(item) == earlier.answers(was)
+    and identical(@saved_for(item), earlier.saved_for(was))
+}
+
+// The replaced item's request is withdrawn, and each of the others is still pending for the same
+// item. No other is, unless it's the renamed item's own request under another name.
+pub spec fn CostlyMap.has_moved_requests(
+  self,
+  from: Item,
+  to: Item,
+  earlier: CostlyMap<Item, Feature, Value>,
+) -> Bool {
+  @next_ticket == earlier.next_ticket and every request: Request<Item> {
+    if not earlier.is_pending(request) {
+      not @is_pending(request) or earlier.is_pending(Request { ..request, item: from })
+    } else if earlier.item_of(request) == to {
+      not @is_pending(request)
+    } else {
+      @is_pending(request) and @item_of(request) == name_after(earlier.item_of(request), from, to)
+    }
+  }
 }

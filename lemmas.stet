@@ -210,6 +210,17 @@ proof fn requests_stay_explained<Item: Key + Copy + Owned, Feature: Key + Copy +
   explanations_last(middle, last)
 }
 
+proof fn requests_stay_pending<Item: Key + Copy + Owned, Feature: Key + Copy + Owned, Value: Owned>(
+  first: CostlyMap<Item, Feature, Value>,
+  middle: CostlyMap<Item, Feature, Value>,
+  last: CostlyMap<Item, Feature, Value>,
+) {
+  require middle.keeps_requests_of(first) and middle.revives_no_request_of(first)
+  require last.keeps_requests_of(middle) and last.revives_no_request_of(middle)
+  require middle.keeps_stamps_of(first) and last.keeps_stamps_of(middle)
+  claim last.keeps_requests_of(first) and last.revives_no_request_of(first)
+}
+
 proof fn groups_are_indexed<Item: Key + Copy + Owned, Feature: Key + Copy + Owned, Value: Owned>(
   map: CostlyMap<Item, Feature, Value>,
   item: Item,

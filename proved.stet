@@ -35,13 +35,14 @@ pub fn insert_from(edit map: Numbers, added: Int, readings: Readings) -> Verdict
 // lists unlike numbers and records, so this has every call proved for those too.
 pub type Phrases = CostlyMap<Text, List<Text>, F64>
 
-pub fn call_with_phrases(phrase: Text, readings: Map<(Text, Size), List<Text>>) {
+pub fn call_with_phrases(phrase: Text, other: Text, readings: Map<(Text, Size), List<Text>>) {
   var map = Phrases.new([1, 10])
   _ = map.insert_with(phrase, 0.5, (item, stage) => readings.get((item, stage)))
   map.mark_changed(phrase)
   map.settle((item, stage) => readings.get((item, stage)))
   _ = (map.groups(), map.equals_of(phrase), map.feature(phrase, 0), map.costs())
   _ = (map.items(), map.unreadable_items(), map.pending_requests())
+  map.rename(phrase, other)
   map.remove(phrase)
   _ = map.save(phrase)
 }

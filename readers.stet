@@ -25,6 +25,7 @@ pub fn CostlyMap.settle<Item, Feature, Value, E>(
     spec before = self
     request = @next_request() else break
     proof requests_stay_explained(old self, before, self)
+    proof requests_stay_pending(old self, before, self)
     @answer_with(request, read_feature)
   }
 
@@ -82,6 +83,7 @@ fn CostlyMap.finish_lookup<Item, Feature, Value, E>(
     progress = @lookup(item)
     prove @keeps_stamps_of(before)
     proof requests_stay_explained(old self, before, self)
+    proof requests_stay_pending(old self, before, self)
     match take progress {
       :needs(request) => @answer_with(request, read_feature)
       :waiting => fail Unsettled {}
@@ -123,13 +125,18 @@ fn CostlyMap.answer_with<Item, Feature, Value, E>(
   request: Request<Item>,
   read_feature: fn(Item, Size) -> Feature? fails E,
 ) fails E {
-  proved require @is_pending(request)
+  proved require @is_pending(request) and @item_of(request) == request.item
   claim @has_only_read(read_feature, old self) and @differs_only_at(request.item, old self)
   claim @request_count(request.item) == request.stage + 1 and not @is_asked(request.item)
   claim @is_set_aside(request.item) or (succeeds and @answers(request.item).size > request.stage)
   claim @remembers_all_of(old self) and @keeps_values_of(old self) and @keeps_stamps_of(old self)
   claim @roster.unasked_count() == (old @roster).unasked_count()
   claim every item: Item { @request_count(item) == (old self).request_count(item) }
+  claim @revives_no_request_of(old self)
+  claim every other: Request<Item> {
+    if other.ticket != request.ticket and (old self).is_pending(other) { @is_pending(other) }
+  }
+
   claim @keeps_explanations_of(old self) by { explanations_last(old self, self) }
 
   found = read_feature(request.item, request.stage) catch failure {
