@@ -120,6 +120,7 @@ that it writes, as `stet needs demo/main.stet` shows.
 | `settle(read)`, `insert_with(item, value, read, stamp)`, `lookup_with(item, read, stamp)` | Answer the requests with a closure, which returns none for what it can't read. |
 | `mark_changed(item)` | Forgets the item's answers and stamp, and gives an unreadable item another try. |
 | `remove(item)` | Forgets the item altogether, and returns its value. |
+| `rename(from, to)` | Gives an item another name, and removes whatever had that one. It keeps its value, stamp, answers, costs and place, and stays stored, only looked up, saved or set aside, as it was. It returns false, and changes nothing, if the map has nothing called `from`. |
 | `groups()`, `equals_of(item)` | Return the equal items. They fail with `Unsettled` if more answers could add to them. |
 | `costs()`, `costs_by(cost_of)` | Return the cost `spent`, `reused`, `avoided` and `unresolved`, by the stages' costs or by your own for each item. |
 | `save(label, keep_unseen)` | Returns a record, settled or not. It carries forward the saved items that never came, unless you pass `keep_unseen: false`. |
@@ -131,6 +132,10 @@ that it writes, as `stet needs demo/main.stet` shows.
   refuse each other's requests. Maps with the same id may accept them, and keep a wrong feature.
   That goes for any two that were given no id, for a map and its copy, and for a new map that
   replaces one whose requests are still out.
+- **A request that's out when its item is renamed stays pending,** and its answer goes to that item.
+  Your copy still has the old name, and `pending_requests` lists it under the new. Answer either,
+  for the item that moved. If a read may have missed it, or found another in its place, call
+  `mark_changed` on the new name.
 - A closure that fails sets its item aside, even for a passing cause such as a timeout. If you catch
   the failure and carry on, the results leave that item out until you call `mark_changed`.
 - The map can't see that an item has changed. Give it a new stamp or call `mark_changed`, even for
@@ -143,16 +148,17 @@ that it writes, as `stet needs demo/main.stet` shows.
 
 Making or answering a request takes the same time however large the map or the ladder is. A step of
 a lookup does a binary search for each stage at which other items branch off. Inserting, changing,
-removing or setting aside an item takes time in proportion to its answers. A million numbers with
-three stages took 2 to 4 seconds to insert, group and remove, in at most 650 MB. Two that tied on
-200,000 stages took a quarter of a second.
+removing or setting aside an item takes time in proportion to its answers, and renaming one to those
+and the replaced item's. A million numbers with three stages took 2 to 4 seconds to insert, group
+and remove, in at most 650 MB, and half a second to rename. Two that tied on 200,000 stages took a
+quarter of a second.
 
 Saving and starting take time in proportion to the items and their answers. For those million, it
 took under 6 seconds and 900 MB to settle them, save and start twice, and reuse every answer.
 
 ## What's proved
 Here the *others* are the stored items that haven't been set aside, and giving an item a new stamp
-counts as marking it changed.
+counts as marking it changed. A renamed item is the same item, and the one it replaces is removed.
 
 **Equal items**
 - Items that `lookup`, `groups` or `equals_of` calls equal have an answer for every stage, and the
@@ -192,6 +198,16 @@ counts as marking it changed.
 **Contents**
 - `items`, `unreadable_items` and `pending_requests` list just what they should. `insert` and
   `remove` return the item's old value, and `size` changes only as an item is added or removed.
+
+**Renaming**
+- A rename never changes which items are known to be equal, or to differ, apart from removing the
+  one that it replaces.
+- The item has just the value, place, stamp, answers and mark of unreadability that it had, or what
+  was saved for it, and nothing of the replaced item's. The same stages count as spent and reused.
+  Nothing is left under its old name, and no third item changes.
+- Its request stays pending, and an answer goes to it. The replaced item's request is refused.
+- `rename` returns false exactly when the old name isn't stored, looked up or saved. Then, or if the
+  two names are the same, nothing changes.
 
 **Stamps and records**
 - An item has the last stamp that it was given, until it's marked changed or removed. Giving it the
@@ -234,8 +250,9 @@ counts as marking it changed.
 - The order of the lists, and that they repeat nothing, which is only proved for `groups`.
 - That a record is refused for damage, its label or its stages, and for the right one of those.
 - That no other call panics, and the speed.
-- The demo's own code, including that an interrupted run leaves its record usable.
+- The demo's own code, including that an interrupted run leaves its record usable, and that its
+  listed access has no write but the record.
 
 The main test compares the map with a plain model, over random calls with many requests out at once,
-closures that fail, stamps, fresh starts from records, and ladders of up to 70 stages. That a map
-has at least one stage, and that no cost is negative, is checked at run time.
+closures that fail, stamps, renames, fresh starts from records, and ladders of up to 70 stages. That
+a map has at least one stage, and that no cost is negative, is checked at run time.
