@@ -157,41 +157,43 @@ Saving and starting take time in proportion to the items and their answers. For 
 took under 6 seconds and 900 MB to settle them, save and start twice, and reuse every answer.
 
 ## What's proved
-Here the *others* are the stored items that haven't been set aside, and giving an item a new stamp
-counts as marking it changed. A renamed item is the same item, and the one it replaces is removed.
+Here the *others* are the stored items that haven't been set aside, and a request is *out* while
+it's pending. Giving an item a new stamp counts as marking it changed. A renamed item is the same
+item, and the one it replaces is removed.
 
 **Equal items**
 - Items that `lookup`, `groups` or `equals_of` calls equal have an answer for every stage, and the
   same ones. None that they return has been set aside.
-- None is missed. `groups` puts each item that has an equal in exactly one group, with all of its
-  equals, and `equals_of` returns all of them. `:distinct` means that the item differs from each of
-  the others at some stage.
+- No stored item is missed. `groups` puts each one that has a stored equal in exactly one group,
+  with all of those, and `equals_of` returns all of an item's stored equals. `:distinct` means that
+  the item differs from each of the others at some stage.
 - `groups` and `equals_of` fail exactly when two of the items that they compare are neither known to
   be equal nor known to differ.
 
 **Requests**
 - No call requests a feature unless its item ties with another on all earlier stages, and one of the
-  two is stored. For `next_request` and `lookup`, the tie is with one of the others, or between one
-  of those and the item that's being looked up.
+  two is stored. For `next_request` and `lookup`, neither of the two has been set aside, and each is
+  either stored or the item that's being looked up.
 - `lookup` requests nothing once it knows of an equal item.
-- `next_request` returns none exactly when every stored, readable item that ties has a request out.
-  `lookup` waits only if it needs the answer to a request that's out.
-- No feature is requested twice, or once it has been reused, unless its item was marked changed or
-  removed in between.
+- `next_request` returns none exactly when each stored, readable item that needs a feature to break
+  a tie already has a request out. `lookup` waits only if it needs the answer to a request that's
+  out.
+- A map never requests a feature twice, or one that it took from a record, unless the item was
+  marked changed or removed in between.
 - Marking an item changed or removing it forgets its answers and no other item's. An answer to a
   request from before then is never accepted, and nor is a request from a map with another id.
 - A feature is freed once no item has it as an answer.
 
 **Unreadable items**
-- An item is set aside only by `set_aside`, or when a closure gives nothing for it. It keeps its
-  value, and no later call requests anything for its sake or waits for it.
+- An item is set aside only by `set_aside`, or when a closure returns none or fails for it. It keeps
+  its value, and no later call requests anything for its sake or waits for it.
 
-**Closures**
+**Closures** ([Where the proofs stop](#where-the-proofs-stop) says which ones this covers)
 - `settle`, `lookup_with` and `insert_with` come to an end. Each answer that they keep is what the
   closure gave for that item and stage. Even if it fails, they leave no new request out.
-- The verdicts of the last two are right in the same sense as `lookup`'s. They fail only if they've
-  set an item aside, or need the answer to a request that's out.
-- If no request was out, `groups` succeeds after a `settle` that did.
+- What's said of `lookup` under Equal items holds for `lookup_with` and `insert_with` too. They fail
+  only if they've set an item aside, or need the answer to a request that's out.
+- If no request is out and `settle` succeeds, then so does `groups`.
 - Insert any items in a new map and settle it, and two of them are in one group exactly when both
   can be read at every stage and have the same features (proved.stet).
 
@@ -212,36 +214,40 @@ counts as marking it changed. A renamed item is the same item, and the one it re
 **Stamps and records**
 - An item has the last stamp that it was given, until it's marked changed or removed. Giving it the
   same one, or none, forgets none of its answers.
-- A saved answer is used only for the same item with the same stamp, and then all of its saved
-  answers are. Once an item has been inserted, looked up, marked changed or removed, none are left
-  for it to take.
+- A saved answer is used only for the same item with the same stamp. An item takes all of its saved
+  answers or none, when it's first inserted or looked up. Marking it changed or removing it before
+  then drops them.
 - A record has the stamp and answers of just the stamped items, and of the saved ones that never
   came unless you leave them out. A map that starts from it knows no item, and has just those saved.
-  This rests on `save` reading its own bytes back, which it checks on every call.
+  That the bytes read back as they were written is checked on every `save`, which panics if not.
 - Start from the record of any map, insert any items and settle it. If each item whose stamp is the
-  same still has the features that were saved, two items are in one group exactly when they would be
-  in a new map (proved.stet).
-- No bytes make `from_record` panic, for the two kinds of map below. If one of your types is read by
-  code of your own, that's up to you.
+  same still has the features that were saved, you get the same groups as you would with no record
+  (proved.stet).
+- No bytes make `from_record` panic, for Int items with Int features, or Text items whose features
+  are lists of Text. That isn't proved for other types, such as the demo's.
 
 **Costs**
 - `spent` is the cost of just the features that this map requested, and `reused` of those that it
-  took from a record, for the items that it knows now, each since its last change. `avoided` is that
-  of the remaining stages of each readable item that has been told apart from the others, and
-  `unresolved` is all the rest. That goes for `costs` and `costs_by`.
+  took from a record. `avoided` is that of the remaining stages of each readable item that has been
+  told apart from the others, and `unresolved` is all the rest.
+- The totals of `costs` and `costs_by` cover the items that the map knows now, each since its last
+  change.
 
 ### Where the proofs stop
 - They're checked for Int items with Int features, for Text items whose features are lists of Text,
-  and for the calls that the demo makes. They're about calls that return or fail, and not those that
-  panic.
-- Your program doesn't have to prove them again. If a claim of your own relies on them, it does so
-  for your types, which takes a minute or more. slow/relying.sh tries that.
-- A call that takes a closure is proved for the closures in this project. For `settle`,
-  `lookup_with` and `insert_with`, those include one that reads from any table of features and
-  failures. What's said under Closures isn't proved for one that uses a port, as reading a file
-  does, or whose result changes from call to call.
-- They take your word for each feature and stamp, and for when an item has changed. They say
-  nothing about giving a request to another map with the same id.
+  and for the calls that the demo makes. `lookup_with` and the two rules marked proved.stet are
+  checked for Ints alone.
+- They're about calls that return or fail, and not those that panic.
+- Your program doesn't have to prove them again. If a claim of your own relies on them, they're
+  proved again for your types, which takes a minute or more. slow/relying.sh tries that.
+- `settle`, `lookup_with` and `insert_with` are proved for a closure that looks its result up in any
+  fixed table of features and failures. None of the rules is proved for them with a closure that
+  reads a file, uses any other port, or gives different results from call to call. To have the
+  proofs there, call `next_request` or `lookup`, and then `answer`, as the demo does.
+- `costs_by` is proved only for the demo's closure and the one that `costs` gives it.
+- They take your word for each feature and stamp, and for when an item has changed. So they won't
+  catch an answer that was read from whatever has a renamed item's old name. They say nothing about
+  giving a request to another map with the same id.
 
 ## What's only tested
 - That a closure is called just once for each request, and that its failure reaches the caller.
@@ -249,7 +255,7 @@ counts as marking it changed. A renamed item is the same item, and the one it re
   example, it asks nothing for the sake of an item that it has just set aside.
 - The order of the lists, and that they repeat nothing, which is only proved for `groups`.
 - That a record is refused for damage, its label or its stages, and for the right one of those.
-- That no other call panics, and the speed.
+- That the calls other than `from_record` don't panic, and the speed.
 - The demo's own code, including that an interrupted run leaves its record usable, and that its
   listed access has no write but the record.
 
