@@ -69,3 +69,77 @@ The first four can leave unequal items in one group. README.md or NOTES.md names
 - The demo on 43,000 files against a byte-for-byte comparison, before and after edits and a move.
   Also links, a pipe, odd names and times, four runs at once, and a record that's cut short, behind a
   link or inside the folder. I didn't try files that deny reading, since I ran as root.
+
+## 2027-01-09, at eff479f
+A second look at the same code, where the first didn't go. The demo can save a wrong answer and keep
+repeating it, and one more call is slow. I found no wrong answer or panic in the package itself.
+
+### Bugs
+**1. If a path leads to another file for part of one search, the demo's record gives false
+duplicates in later searches.** Here no file is ever edited. Only a link moves, as it does when a
+new snapshot or release comes. The large files just make the search last a few seconds.
+
+```sh
+mkdir v1 v2; ln -s v1 current
+printf aaaa > v1/a; printf bbbb > v1/b; printf cccc > v2/a; printf cccc > v2/b
+truncate -s 2G v1/big1 v1/big2 v2/big1 v2/big2
+(sleep 0.5; ln -sfn v2 current) & demo current rec; wait
+demo v1 rec
+```
+
+- Right: the last line prints only `big1 = big2`, as `demo v1` does. v1/a and v1/b have never been
+  equal, and by rules 1 and 10 in NOTES.md a record mustn't change the groups.
+- Seen: it also prints `a = b`, with no warning, and exits with 0. So does the next search with that
+  record. Someone who trusts it deletes their only copy of b.
+- It needs no link. Run `mv v1/b b.keep; cp v1/a v1/b` during a search of v1, and `mv b.keep v1/b`
+  after it, and the next search prints `a = b` too. This isn't the first review's move that keeps a
+  stamp, since the file that stood in had another time.
+- With no record, a b that's replaced during the search by a symbolic link to a is printed as
+  `a = b`, though links are otherwise left out.
+
+**2. A caller that gets its batches from `pending_requests` takes 182 s, where 0.7 s would do.**
+test/ladders.stet gets its batches that way, and it's the only call that gives a renamed request's
+new name. No more than eight requests are ever out.
+
+```stet
+var map = CostlyMap<Int, Int, ()>.new([1, 10, 100])
+for item in 0..400_000 { map.insert(item, ()) }
+loop {
+  for _ in 0..8 { _ = map.next_request() }
+  batch = map.pending_requests()
+  if batch.is_empty() { break }
+  for request in batch { map.answer(request, request.item / 2) }
+}
+```
+
+- Right: about a second. The same 1.2 million requests take 0.7 s if the caller keeps its own list
+  of each eight. README.md quotes a million items, and gives no warning about this call.
+- Seen: 2 s for 43,000 items, 48 s for 200,000 and 182 s for 400,000.
+
+### For the owner to decide
+README.md or NOTES.md names each of these. The first three give a wrong result without a warning.
+- **A name that's looked up twice.** Store a, which is X. Look up "upload" as X, and again as Y, with
+  no stamp. Both return `:equal_to(a)`. A service that reuses one temporary name would drop a new
+  upload as a duplicate. The README's first example looks up with no stamp, and never removes.
+- **One timeout hides a stored item from later lookups.** Store a, and let the closure fail once for
+  a while looking up its twin. The retry returns `:distinct`, and so does a lookup of another twin.
+  Only the first caller saw a failure.
+- **A record of other types, under the same label.** a's feature was saved as the Int 5, and Feature
+  is now `Decimal(2)`. The record is accepted, and a, which is 5.00, is grouped with one that's 0.05.
+- **Saved answers are easy to lose.** One `lookup` with no stamp drops that item's. One search of an
+  empty folder, such as a disk that isn't mounted, empties the demo's record and exits with 0.
+
+### What else I tried
+- The demo with files, folders and records that deny access, a read error, a full disk, a kill just
+  before the record is replaced, and folders 2,500 deep. Also a file that vanishes, is cut short or
+  becomes a pipe or a folder during the search, odd arguments, and a Latin-1 name beside its
+  escaped spelling.
+- 5,000 random runs of stamped lookups, settles and restarts, with odd Unicode names, and costs and
+  features near the largest Int. Each request had a tie and came once, and the verdicts and the cost
+  avoided were exact. Native, JavaScript and Wasm builds all passed, and their records had one hash.
+- Records of Durations, Moments, Decimals, Chars, fields with defaults, and lists of a million empty
+  values, on those three too. The README's first example releases under
+  `must only panic explicitly`, and a call of `from_record` under `must not panic`.
+- The speed of a million equal items, a million requests out at once and renamed, keys that are
+  multiples of 2^32, and `insert_with` among 1,000 near-copies of 10,000 blocks. Each took seconds at
+  most. Ten million items passing through a map of ten took 13 MB.
