@@ -140,3 +140,114 @@ test "a run that's interrupted leaves a usable record" {
   with_old_record = "a = b\nasked for 3024 bytes, reused 3024, and avoided 10\n"
   expect [with_old_record, second_output].has(output_of())
 }
+
+// Makes the folder v1, in which only big1 and big2 are equal, and v2, in which a and b are too.
+// The link `current` leads to v1, and the rest is there to be swapped in.
+fn make_versions() {
+  for (folder, a, b) in [("v1", "aaaa", "bbbb"), ("v2", "cccc", "cccc")] {
+    io.make_folders("./{folder}")
+    rewrite("./{folder}/a", a, nanos: 0)
+    rewrite("./{folder}/b", b, nanos: 0)
+    for name in ["big1", "big2"] { rewrite("./{folder}/{name}", "x".repeat(2000), nanos: 0) }
+  }
+
+  rewrite("copy_of_a", "aaaa", nanos: 0)
+  file_details.make_symlink("/here/v1/a", "link_to_a")
+  file_details.make_symlink("v1", "current")
+  file_details.make_symlink("v2", "next")
+}
+
+// What another program does to the files.
+type Change = exchange(Path, Path)
+
+fn Change.make(self) {
+  match self {
+    :exchange(first, second) => {
+      io.rename(first, "in_transit")
+      io.rename(second, first)
+      io.rename("in_transit", second)
+    }
+  }
+}
+
+// Makes its changes during a search. Turn 0 is just after the folder has been listed, and turn n is
+// just before the nth read.
+type Meddler { turn: Size, changes: List<Change>, read_count: Size = 0 }
+
+fn Meddler.act_if_due(self) {
+  if @read_count != @turn { return }
+  for change in @changes {
+    change.make() catch problem { panic("can't change the files: {problem}") }
+  }
+}
+
+Meddler is Fs {
+  fn list_with_stat(self, at: system.At) -> Fs.list_with_stat {
+    listing = Fs.list_with_stat(at)
+    @act_if_due()
+    listing
+  }
+
+  forward begin, read, write, list, stat_path, prefetch, mkdir, mkdir_above, rename, remove
+}
+
+Meddler is Disk {
+  fn read_at_yielding(
+    edit self,
+    f: system.OpenFile,
+    at: Int,
+    edit into: [u8],
+  ) -> Disk.read_at_yielding {
+    @read_count += 1
+    @act_if_due()
+    Disk.read_at_yielding(f, at, edit into)
+  }
+
+  forward open, open_like, open_to_change, open_above, save_target, draft, draft_in_turn, draft_like
+  forward create_to_replace, publish, copy_range, read_at, write_at, sync, sync_yielding, resize
+  forward reserve, truncate_and_reopen, size, stat_file, lock, is_locked, sync_parent, unlink
+  forward keep_open, free_space, close, real_path
+}
+
+// `groups` has the lines that were printed before the totals.
+data Outcome { status: u8, groups: List<Text>, messages: Text }
+
+fn search_during(arguments: List<Text>, turn: Size, changes: List<Change>) -> Outcome {
+  Env.arguments = arguments
+  Console.out.clear()
+  Log.lines.clear()
+  meddler = Meddler { turn, changes }
+  status = if turn == 0 {
+    with Fs = meddler { main() }
+  } else {
+    with Disk = copy meddler { main() }
+  }
+
+  lines = Console.out.utf8_lossy().lines().map(line => "{line}")
+  Outcome { status, groups: lines[..lines.size - 1], messages: Log.lines.join("\n") }
+}
+
+test "a link that's pointed elsewhere during a search leaves no false duplicates" {
+  make_versions()
+  outcome = search_during(["current", "record"], each(0, 1), [:exchange("current", "next")])
+  expect not outcome.groups.has("a = b") and outcome.status == 1
+  expect output_of("v1").starts_with("big1 = big2\nasked for")
+}
+
+test "a file that's swapped during a search, and put back, leaves no false duplicates" {
+  make_versions()
+  swap = Change.exchange("v1/b", "copy_of_a")
+  outcome = search_during(["v1", "record"], each(0, 1), [swap])
+  expect outcome.groups == ["big1 = big2"] and outcome.status == 1
+  expect outcome.messages.contains("skipped") and outcome.messages.contains("v1/b")
+
+  swap.make()
+  expect output_of("v1").starts_with("big1 = big2\nasked for")
+}
+
+test "a file that becomes a link during a search is skipped, even with no record" {
+  make_versions()
+  outcome = search_during(["v1"], each(0, 1), [:exchange("v1/b", "link_to_a")])
+  expect outcome.groups == ["big1 = big2"] and outcome.status == 1
+  expect outcome.messages.contains("skipped") and outcome.messages.contains("v1/b")
+}
