@@ -152,20 +152,32 @@ fn make_versions() {
   }
 
   rewrite("copy_of_a", "aaaa", nanos: 0)
+  rewrite("near_copy", "x".repeat(1999) + "y", nanos: 0)
+  file_details.make_pipe("pipe", 0o644)
   file_details.make_symlink("/here/v1/a", "link_to_a")
   file_details.make_symlink("v1", "current")
   file_details.make_symlink("v2", "next")
 }
 
-// What another program does to the files.
-type Change = exchange(Path, Path)
+// What another program does to the files. `alter` keeps a file's size, and turns aaaa into bbbb.
+type Change = exchange(Path, Path) | alter(Path, is_in_place: Bool, keeps_time: Bool)
 
 fn Change.make(self) {
   match self {
-    :exchange(first, second) => {
+    :exchange(first, second) => if first.display() != second.display() {
       io.rename(first, "in_transit")
       io.rename(second, first)
       io.rename("in_transit", second)
+    }
+    :alter(path, is_in_place, keeps_time) => {
+      stat = io.stat_no_follow(path) else return
+      if stat.kind is not :file { return }
+      contents = io.read(path).map(byte => byte ^ 3)
+
+      // The disk gives the new file the inode number that this frees.
+      if not is_in_place { io.remove(path) }
+      io.open_to_write(path).write_at(0, contents)
+      if keeps_time { file_details.set_times(path, stat.modified, stat.modified) }
     }
   }
 }
@@ -250,4 +262,77 @@ test "a file that becomes a link during a search is skipped, even with no record
   outcome = search_during(["v1"], each(0, 1), [:exchange("v1/b", "link_to_a")])
   expect outcome.groups == ["big1 = big2"] and outcome.status == 1
   expect outcome.messages.contains("skipped") and outcome.messages.contains("v1/b")
+}
+
+table Place | path: Path {
+  a         | "v1/a"
+  b         | "v1/b"
+  big1      | "v1/big1"
+  big2      | "v1/big2"
+  other_a   | "v2/a"
+  other_big | "v2/big1"
+  copy_of_a | "copy_of_a"
+  near_copy | "near_copy"
+  link_to_a | "link_to_a"
+  pipe      | "pipe"
+}
+
+type Move =
+  | exchange(Place, Place)
+  | move_link
+  | exchange_folders
+  | alter(Place, is_in_place: Bool, keeps_time: Bool)
+
+// At turn 0 the demo has yet to note when each file last changed, which is part of listing it. So
+// a file that's altered then, and keeps its time, is rightly taken as it is.
+fn Move.at(self, turn: Size) -> Change {
+  match self {
+    :exchange(first, second) => :exchange(first.path, second.path)
+    :move_link => :exchange("current", "next")
+    :exchange_folders => :exchange("v1", "v2")
+    :alter(place, is_in_place, keeps_time) =>
+      :alter(place.path, is_in_place, keeps_time: keeps_time and turn > 0)
+  }
+}
+
+// A search makes at most six reads.
+type Turn = Int where 0 <= it <= 7
+type Moves = List<Move> where it.size <= 4
+
+// Searches `current`, and expects just the groups that its files made when it was listed, without
+// those that the demo says it skipped.
+fn expect_true_groups(has_record: Bool, turn: Turn = 0, moves: [Move] = []) {
+  listed = io.list("current")
+    .filter(entry => entry.stat.kind is :file)
+    .map(entry => (entry.name, io.read("current/{entry.name}")))
+
+  arguments: List<Text> = if has_record { ["current", "record"] } else { ["current"] }
+  outcome = search_during(arguments, turn, moves.map(move => move.at(turn)))
+  kept = listed.filter(((name, _)) => not outcome.messages.contains("skipped \"current/{name}\""))
+  expect outcome.status == if kept.size == listed.size { 0 } else { 1 }
+  if moves.is_empty() { expect kept.size == listed.size }
+
+  var groups = List<Text>()
+  for (_, contents) in kept {
+    names = kept.filter(file => file.1 == contents).map(file => file.0)
+    if names.size >= 2 { groups.push_unique(names.join(" = ")) }
+  }
+
+  expect outcome.groups == groups
+}
+
+test "whatever changes during a search, its groups are true, and so are its record's" (
+  has_record: Bool,
+  turn: Turn,
+  moves: Moves,
+) {
+  make_versions()
+  expect_true_groups(has_record, turn, moves)
+
+  // Each move undoes itself.
+  if Disk.read_at_yielding.calls.size >= turn {
+    for move in moves.reversed() { move.at(turn).make() }
+  }
+
+  expect_true_groups(has_record: true)
 }
