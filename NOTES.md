@@ -23,6 +23,8 @@
 11. A record is taken whole or refused whole, and no bytes cause a panic.
 12. A rename never changes which items are equal, apart from removing the one that it replaces.
 13. A renamed item has its own answers, and none of the replaced item's.
+14. Whatever is moved or swapped during a search or between two, the demo never uses or saves one
+    file's contents as another's, within the limit that README.md gives.
 
 ## Other rules
 - Inserting an item again replaces its value and nothing else. It isn't a change, unless it

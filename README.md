@@ -103,6 +103,10 @@ heron = old/heron
 asked for 0 bytes, reused 6048, and avoided 10
 ```
 
+The groups are those of the files as they were listed. Before and after each read, it checks that it
+has that very file open, unchanged. If not, it skips the path as it does an unreadable one, with a
+message, and exits with 1.
+
 It knows files by their full paths, and stamps them with their size and exact modification time. It
 starts from the record if one is there, and then replaces it in one step, leaving out the files that
 it didn't find. If the record is refused, it leaves it untouched and exits with 2. The record is all

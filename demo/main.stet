@@ -2,9 +2,11 @@
 // SHA-256 of their whole contents. Given the path of a record, it reads only what has changed.
 import bytes { Bytes }
 import costlymap { CostlyMap }
+import file_details
 import io
 import sha256 { Sha256 }
 import system
+import unix
 
 const opening_size = 1024
 
@@ -22,32 +24,64 @@ table Stage | typical_cost: costlymap.Cost {
 type Feature = size(Int) | digest([u8; 32])
 Feature is Bytes
 
-// An item is a file's path.
-type Files = CostlyMap<Text, Feature, io.WalkEntry>
+// Tells a file from every other, and from itself after a change. A Stat isn't enough, since a new
+// file can have the size, modification time and inode number of the one that it replaces. No
+// program can choose `changed`, which the system sets whenever a file is made, written or moved.
+data Version { stat: io.Stat, changed: system.FileTime }
 
-fn file_at(files: Files, path: Text) -> read io.WalkEntry {
+fn Version.of(details: unix.Metadata) -> Version {
+  unix.Metadata { kind, size, modified, device, inode, changed, .. } = details
+  Version { stat: io.Stat { kind, size, modified, device, inode }, changed }
+}
+
+// A file as it was when the folder was listed. Its path may lead to another by now.
+data Listed { name: Text, path: Path, version: Version }
+
+// Finishes listing a file, since a walk doesn't say when it last changed.
+fn Listed.of(entry: io.WalkEntry) -> Listed {
+  details =
+    file_details.metadata(entry.path, follow: false) else fail io.error(entry.path, :missing)
+  version = Version.of(details)
+  if version.stat != entry.stat { fail io.error(entry.path, :changed) }
+  Listed { name: entry.name, path: entry.path, version }
+}
+
+fn Listed.size(self) -> Int { @version.stat.size }
+
+fn Listed.fail_unless_same(self, opened: io.File) {
+  if Version.of(file_details.metadata_of(opened)) != @version { fail opened.error(:changed) }
+}
+
+// An item is a file's path.
+type Files = CostlyMap<Text, Feature, Listed>
+
+fn file_at(files: Files, path: Text) -> read Listed {
   files.get(path) else panic("the map only names files that were inserted")
 }
 
-fn digest(file: io.WalkEntry, max_bytes: Int) -> Feature {
+// Fails unless it has read the very file that was listed, and that stayed as it was to the end.
+fn digest(file: Listed, max_bytes: Int) -> Feature {
   var hash = Sha256.new()
-  io.open(file.path).read_with(max_bytes: max_bytes, chunk => hash.add(chunk))
+  opened = io.open(file.path)
+  file.fail_unless_same(opened)
+  opened.read_with(max_bytes: max_bytes, chunk => hash.add(chunk))
+  file.fail_unless_same(opened)
   :digest(hash.digest())
 }
 
-fn read_feature(file: io.WalkEntry, stage: Stage) -> Feature {
+fn read_feature(file: Listed, stage: Stage) -> Feature {
   match stage {
-    :size => :size(file.stat.size)
+    :size => :size(file.size())
     :opening => digest(file, opening_size)
     :contents => digest(file, system.no_limit)
   }
 }
 
-fn bytes_to_read(file: io.WalkEntry, stage: Stage) -> Int {
+fn bytes_to_read(file: Listed, stage: Stage) -> Int {
   match stage {
     :size => 0
-    :opening => min(file.stat.size, opening_size)
-    :contents => file.stat.size
+    :opening => min(file.size(), opening_size)
+    :contents => file.size()
   }
 }
 
@@ -59,7 +93,7 @@ fn start(record_path: Path?) -> Files {
   Files.from_record(costs, label, record)
 }
 
-fn stamp_of(file: io.WalkEntry) -> Text { "{file.stat.size} {file.stat.modified}" }
+fn stamp_of(file: Listed) -> Text { "{file.size()} {file.version.stat.modified}" }
 
 fn search(folder: Path, record_path: Path?) -> u8 {
   var files = start(record_path) catch problem {
@@ -73,8 +107,13 @@ fn search(folder: Path, record_path: Path?) -> u8 {
 
   // Only a record needs full paths, which can't be found for every folder that can be read.
   root = if record_path is none { "" } else { io.real_path(folder) }
-  for file in take listing {
-    if file.stat.kind is not :file { continue }
+  for entry in take listing {
+    if entry.stat.kind is not :file { continue }
+    file = Listed.of(entry) catch problem {
+      status = io.report(1, "skipped {problem}")
+      continue
+    }
+
     (path, stamp) = ("{root.trim_suffix("/")}/{file.name}", stamp_of(file))
     files.insert(path, file, stamp)
   }
