@@ -72,6 +72,34 @@ test "a file whose size changes is read again, even if its time doesn't" {
   expect output_of() == "asked for 0 bytes, reused 3024, and avoided 24\n"
 }
 
+// Makes a folder in which 1 and 2 are equal, and 3 has their size and time.
+fn make_trio() {
+  io.make_folders("trio")
+  for (name, contents) in [("1", "aaaa"), ("2", "aaaa"), ("3", "bbbb")] {
+    rewrite("trio/{name}", contents, nanos: 0)
+  }
+}
+
+const first_trio_output = "1 = 2\nasked for 20 bytes, reused 0, and avoided 4\n"
+
+test "a file that's moved over another is read afresh, and just once" {
+  make_trio()
+  expect output_of("trio") == first_trio_output
+  io.rename("trio/3", "trio/2")
+  expect output_of("trio") == "asked for 4 bytes, reused 8, and avoided 4\n"
+  expect output_of("trio") == "asked for 0 bytes, reused 12, and avoided 4\n"
+}
+
+// The demo wrote this for the trio, when it stamped a file with just its size and time.
+const size_and_time_record: [u8] = embed "size_and_time.record"
+
+test "a record whose stamps can't be trusted is accepted, and its files are read afresh" {
+  make_trio()
+  io.save("record", size_and_time_record)
+  expect output_of("trio") == first_trio_output
+  expect output_of("trio") == "1 = 2\nasked for 0 bytes, reused 20, and avoided 4\n"
+}
+
 test "a folder is known however it's named" {
   make_pair()
   file_details.make_symlink("pair", "link")
