@@ -311,20 +311,27 @@ type Move =
   | exchange_folders
   | alter(Place, is_in_place: Bool, keeps_time: Bool)
 
-// At turn 0 the demo has yet to note when each file last changed, which is part of listing it. So
-// a file that's altered then, and keeps its time, is rightly taken as it is.
-fn Move.at(self, turn: Size) -> Change {
+fn Move.change(self) -> Change {
   match self {
     :exchange(first, second) => :exchange(first.path, second.path)
     :move_link => :exchange("current", "next")
     :exchange_folders => :exchange("v1", "v2")
-    :alter(place, is_in_place, keeps_time) =>
-      :alter(place.path, is_in_place, keeps_time: keeps_time and turn > 0)
+    :alter(place, is_in_place, keeps_time) => :alter(place.path, is_in_place, keeps_time)
   }
 }
 
-// A search makes at most six reads.
-type Turn = Int where 0 <= it <= 7
+// At turn 0 the demo has yet to note when each file last changed, which is part of listing it. So
+// a file that's altered then, and keeps its time, is rightly taken as it is.
+fn Move.at(self, turn: Size) -> Change {
+  if turn == 0 and self is :alter(place, is_in_place, _) {
+    return :alter(place.path, is_in_place, keeps_time: false)
+  }
+
+  @change()
+}
+
+// A search makes at most eight reads.
+type Turn = Int where 0 <= it <= 8
 type Moves = List<Move> where it.size <= 4
 
 // Searches `current`, and expects just the groups that its files made when it was listed, without
@@ -363,4 +370,21 @@ test "whatever changes during a search, its groups are true, and so are its reco
   }
 
   expect_true_groups(has_record: true)
+}
+
+// Some moves come before a search, and some during it.
+data Round { before: Moves, turn: Turn, during: Moves }
+type Rounds = List<Round> where it.size <= 3
+
+test "whatever changes between searches, a record never changes the groups" (rounds: Rounds) {
+  make_versions()
+  expect_true_groups(has_record: true)
+  for round in rounds {
+    for move in round.before { move.change().make() }
+    expect_true_groups(has_record: true, round.turn, round.during)
+  }
+
+  // Once the files are left alone, one more search is the last that reads any.
+  expect_true_groups(has_record: true)
+  expect output_of("current").contains("asked for 0 bytes")
 }
