@@ -59,7 +59,9 @@
 - A record with several faults is refused as damaged first, then for its label, then for its stages.
 - `save` panics if an item or a feature doesn't read back from its bytes as it was, since such a
   record could break rules 1 and 9.
-- In the demo, a file that hasn't changed keeps its saved answers, even if it can no longer be read.
+- In the demo, a file whose stamp hasn't changed keeps its saved answers, even if it can no longer be
+  read. A new owner, permissions, hard link or device number counts as a change, like an edit.
+- The demo skips a file that changes while the folder is being listed, even if it needn't read it.
 - The demo exits with 2, and leaves the record untouched, if it's refused or can't be read. If the
   new record can't be saved, it still prints its results, and exits with 1.
 - The demo writes nothing but its record.

@@ -107,10 +107,28 @@ The groups are those of the files as they were listed. Before and after each rea
 has that very file open, unchanged. If not, it skips the path as it does an unreadable one, with a
 message, and exits with 1.
 
-It knows files by their full paths, and stamps them with their size and exact modification time. It
-starts from the record if one is there, and then replaces it in one step, leaving out the files that
-it didn't find. If the record is refused, it leaves it untouched and exits with 2. The record is all
-that it writes, as `stet needs demo/main.stet` shows.
+It knows files by their full paths. It stamps each with its device and inode numbers, its size, its
+exact modification time and its *change time*, which the system sets whenever the file is made,
+written, moved or linked, or its permissions change. So another file at the same path is read
+afresh, whatever its size and time, and so is every file in a record whose stamps have only those
+two.
+
+It starts from the record if one is there, and then replaces it in one step, leaving out the files
+that it didn't find. If the record is refused, it leaves it untouched and exits with 2. The record
+is all that it writes, as `stet needs demo/main.stet` shows.
+
+**It can't see a change that keeps the whole stamp,** during a search or between two. It may then
+print unequal files as duplicates. These can keep it:
+- An edit, or a new file that gets the old one's inode number, within the same tick of the disk's
+  clock as the file's last change. A tick is a few milliseconds on most disks, and 2 s on FAT.
+- The same at any time, if the size and modification time are kept and the change time can't be
+  trusted. That's so on FAT and some network disks, or if the system's clock has been set back.
+- A write through a memory mapping, or one long write that had begun when the file was listed.
+- A change from below the file system, such as damage, or another disk or image that's mounted in
+  its place with the same numbers and times.
+
+Nor does it look at a file again once it has the answers that it needs. So one that changes later in
+a search, or while its saved answers are being used, is printed as it was when it was listed.
 
 ## Calls
 | Call | What it does |

@@ -34,6 +34,12 @@ fn Version.of(details: unix.Metadata) -> Version {
   Version { stat: io.Stat { kind, size, modified, device, inode }, changed }
 }
 
+// A record from when stamps had fewer parts may hold wrong answers. None of its stamps equals one
+// of these, so its files are read afresh.
+fn Version.stamp(self) -> Text {
+  "{@stat.device} {@stat.inode} {@stat.size} {@stat.modified} {@changed}"
+}
+
 // A file as it was when the folder was listed. Its path may lead to another by now.
 data Listed { name: Text, path: Path, version: Version }
 
@@ -93,8 +99,6 @@ fn start(record_path: Path?) -> Files {
   Files.from_record(costs, label, record)
 }
 
-fn stamp_of(file: Listed) -> Text { "{file.size()} {file.version.stat.modified}" }
-
 fn search(folder: Path, record_path: Path?) -> u8 {
   var files = start(record_path) catch problem {
     return io.report(2, "can't use the record: {problem}")
@@ -114,7 +118,7 @@ fn search(folder: Path, record_path: Path?) -> u8 {
       continue
     }
 
-    (path, stamp) = ("{root.trim_suffix("/")}/{file.name}", stamp_of(file))
+    (path, stamp) = ("{root.trim_suffix("/")}/{file.name}", file.version.stamp())
     files.insert(path, file, stamp)
   }
 

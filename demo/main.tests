@@ -126,6 +126,13 @@ test "a file that couldn't be read is tried again" {
   expect output_of().starts_with("a = b\n")
 }
 
+test "a file whose permissions change is read again" {
+  make_pair()
+  output_of()
+  file_details.chmod("pair/b", 0o400)
+  expect output_of() == "a = b\nasked for 3024 bytes, reused 3024, and avoided 10\n"
+}
+
 test "a record that's refused is left as it is" {
   make_pair()
   (record, reason) = match each(0..4) {
