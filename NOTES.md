@@ -25,6 +25,7 @@
 13. A renamed item has its own answers, and none of the replaced item's.
 14. Whatever is moved or swapped during a search or between two, the demo never uses or saves one
     file's contents as another's, within the limit that README.md gives.
+15. Listing the pending requests takes no longer in a large map than in a small one.
 
 ## Other rules
 - Inserting an item again replaces its value and nothing else. It isn't a change, unless it

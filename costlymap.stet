@@ -438,9 +438,10 @@ pub fn CostlyMap.pending_requests(self) -> List<Request<Item>> {
     if @is_pending(request) { result.has(Request { ..request, item: @item_of(request) }) }
   }
 
-  var requests = @roster.entries.filter_map((item, entry) => {
-    :asked(ticket) = entry.status else return none
-    some(Request { item, stage: entry.known().length, map_id: @id, ticket })
+  var requests = @roster.asked.map(item => {
+    entry = @roster.entries[item]
+    :asked(ticket) = entry.status else panic("an item that's been asked has a ticket")
+    Request { item, stage: entry.known().length, map_id: @id, ticket }
   })
 
   requests.sort_by_int(request => request.ticket)

@@ -45,6 +45,7 @@ pub type Roster<Item: Key + Copy + Owned, Value: Owned> {
   pub readonly stage_count: Size,
   pub readonly entries: Map<Item, Entry<Value>>,
   pub readonly classes: Map<Prefix, Class<Item>>,
+  pub readonly asked: Set<Item>,  // The items that have a request out, stored or not.
 
   // The classes that have a tie, and a member who can be asked for a feature that may break it.
   open: Set<Prefix>,
@@ -64,6 +65,9 @@ pub type Roster<Item: Key + Copy + Owned, Value: Owned> {
         == (@entries.get(item) is some(entry) and entry.is_idle_at(prefix))
     }
   }
+  claim every item: Item {
+    @asked.has(item) == (@entries.get(item) is some(entry) and entry.status is :asked(_))
+  }
   claim every prefix in @open {
     prefix.length < @stage_count and class_size(@classes, prefix) >= 2
   }
@@ -72,7 +76,7 @@ pub type Roster<Item: Key + Copy + Owned, Value: Owned> {
   }
 
 pub fn Roster.new(stage_count: Size) -> Roster<Item, Value> {
-  Roster { stage_count, entries: Map(), classes: Map(), open: Set() }
+  Roster { stage_count, entries: Map(), classes: Map(), asked: Set(), open: Set() }
 }
 
 internal fn Roster.add(edit self, item: Item, take entry: Entry<Value>) {
@@ -108,6 +112,7 @@ internal fn Roster.add(edit self, item: Item, take entry: Entry<Value>) {
     }
   }
 
+  if entry.status is :asked(_) { @asked.add(item) }
   @entries[item] = entry
 }
 
@@ -123,6 +128,7 @@ pub fn Roster.remove(edit self, item: Item) -> Entry<Value>? {
   }
 
   entry = try @entries.swap_remove(item)
+  if entry.status is :asked(_) { @asked.swap_remove(item) }
   if entry.is_member() {
     edit own = @classes[entry.known()]
     if entry.status is :idle { own.idle.swap_remove(item) } else { own.asked_count -= 1 }
@@ -165,6 +171,7 @@ internal fn Roster.note_request(edit self, item: Item, ticket: Size) {
 
   edit entry = @entries[item]
   entry.status = :asked(ticket)
+  @asked.add(item)
   if entry.is_member() {
     edit own = @classes[entry.known()]
     own.idle.swap_remove(item)
@@ -201,6 +208,7 @@ internal fn Roster.note_answer(edit self, item: Item, known: Prefix) {
 
   entry.path.push(known)
   entry.status = :idle
+  @asked.swap_remove(item)
 }
 
 fn Class.has_idle_tie(self) -> Bool { @size >= 2 and not @idle.is_empty() }

@@ -37,6 +37,6 @@ test "removing every entry leaves nothing in the index" {
   roster.add("b", member([1], :asked(0)))
   roster.add("c", member([]))
   for item in ["a", "b", "c"] { expect roster.remove(item) is not none }
-  expect roster.classes.is_empty() and roster.open.is_empty()
+  expect roster.classes.is_empty() and roster.open.is_empty() and roster.asked.is_empty()
   expect roster.remove("a") is none
 }
