@@ -78,12 +78,13 @@ fn Model.askable(self) -> List<Int> {
   @readable().filter(item => @others(item).any(other => @can_ask(item, other)))
 }
 
-// Returns the same for a lookup of this item, which asks for nothing once it has a verdict.
+// Returns the same for a lookup of this item, which asks for nothing once it has a verdict. So that
+// it gets one with few requests, it asks the item itself first, and then those that tie furthest.
 fn Model.askable_for(self, item: Int) -> List<Int> {
   if not @verdicts(item).is_empty() { return [] }
-  var askable = @others(item).filter(other => @can_ask(other, item))
-  if @others(item).any(other => @can_ask(item, other)) { askable.push(item) }
-  askable
+  if @others(item).any(other => @can_ask(item, other)) { return [item] }
+  askable = @others(item).filter(other => @can_ask(other, item))
+  askable.filter(a => askable.all(b => @told[a].answers.size >= @told[b].answers.size))
 }
 
 // Returns each verdict that would be right for a lookup. There's none if it can't be finished yet.
@@ -565,5 +566,35 @@ test "the map agrees with the model on a long ladder, with more items and many f
   }
 
   expect deepest == stage_count
+  world.finish()
+}
+
+// A lookup may remember where it had got to, and the other calls move items on behind its back.
+test "the map agrees with the model when a few long lookups take turns with other calls" {
+  set_time_limit(120s)
+  (item_count, stage_count) = (12, 16)
+  var rng = random.new(u64(each(0..12))), world = World.new(stage_count, item_count)
+  sought_count = each(1, 2, 3)
+
+  // The sought items are the originals, and each of the others has one feature edited.
+  keys = List.filled_by(item_count, item => {
+    edited = if item < sought_count { -1 } else { rng.below(stage_count) }
+    List.filled_by(stage_count, stage => Int(stage == edited))
+  })
+
+  for item in sought_count..item_count { world.insert(item, item) }
+  for _ in 0..800 {
+    item = rng.below(item_count)
+    match rng.below(100) {
+      0 => world.mark_changed(item)
+      1 => if item >= sought_count { world.remove(item) }
+      2..=4 => if item >= sought_count { world.insert(item, 0) }
+      5..=9 => world.lookup(item)
+      10..=14 => world.next_request()
+      15..=59 => world.lookup(rng.below(sought_count))
+      else => world.answer_any(edit rng, keys)
+    }
+  }
+
   world.finish()
 }
