@@ -387,12 +387,18 @@ pub fn CostlyMap.lookup(edit self, item: Item, stamp: Str? = none) -> Progress<I
 
   if @is_set_aside(item) { return :done(:unreadable) }
   proof agreement_is_indexed(self, item)
-  if @roster.find_equal(item) is some(other) { return :done(:equal_to(other)) }
+  if @roster.find_equal(item) is some(other) {
+    @roster.end_search(item)
+    return :done(:equal_to(other))
+  }
+
   proof paths_nest(self, item)
   if @roster.next_to_ask_for(item) is some(next) { return :needs(@ask(next)) }
 
   proof settling_is_indexed(self, item)
   proof waiting_is_indexed(self, item)
+  if @roster.is_plainly_unsettled(item) { return :waiting }
+  @roster.end_search(item)
   if @roster.is_settled_for(@roster.entries[item]) { :done(:distinct) } else { :waiting }
 }
 

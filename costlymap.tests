@@ -404,6 +404,17 @@ test "once every item is removed, no feature is still held" {
   expect map.prefixes.is_empty() and map.roster.entries.is_empty() and map.roster.classes.is_empty()
 }
 
+test "a lookup's search is kept only until it's done, or its item is removed" {
+  var map = map_of(["cat"])
+  word = each("cats", "cow")
+  reply(edit map, request_for(edit map, word))
+  expect map.lookup(word) is :needs(_) and map.roster.searches.has(word)
+  for request in map.pending_requests() { reply(edit map, request) }
+
+  if each(true, false) { _ = look_up(edit map, word) } else { map.remove(word) }
+  expect map.roster.searches.is_empty()
+}
+
 test "a cost is avoided only once its item has been told apart" {
   var map = map_of(["cat"])
   expect map.costs() == Costs { avoided: 111 }

@@ -6,6 +6,7 @@
 // A function with a `proved require` is `internal`. If it were `pub`, every program that imports
 // the package would have to prove that, and all the claims that it rests on.
 import ./prefixes { Prefix }
+import ./searches { Journal, Search }
 
 // What has become of an item's next feature. No two requests have the same ticket.
 pub type Status = idle | asked(ticket: Size) | unreadable
@@ -49,6 +50,10 @@ pub type Roster<Item: Key + Copy + Owned, Value: Owned> {
 
   // The classes that have a tie, and a member who can be asked for a feature that may break it.
   open: Set<Prefix>,
+
+  // How far each unfinished lookup has got, and what it may have missed since.
+  pub readonly searches: Map<Item, Search>,
+  journal: Journal,
 }
   claim every _, entry in @entries { entry.fits(@stage_count) }
 
@@ -76,7 +81,15 @@ pub type Roster<Item: Key + Copy + Owned, Value: Owned> {
   }
 
 pub fn Roster.new(stage_count: Size) -> Roster<Item, Value> {
-  Roster { stage_count, entries: Map(), classes: Map(), asked: Set(), open: Set() }
+  Roster {
+    stage_count,
+    entries: Map(),
+    classes: Map(),
+    asked: Set(),
+    open: Set(),
+    searches: Map(),
+    journal: Journal.new(stage_count),
+  }
 }
 
 internal fn Roster.add(edit self, item: Item, take entry: Entry<Value>) {
@@ -113,6 +126,7 @@ internal fn Roster.add(edit self, item: Item, take entry: Entry<Value>) {
   }
 
   if entry.status is :asked(_) { @asked.add(item) }
+  @journal.note(entry.known())
   @entries[item] = entry
 }
 
@@ -129,6 +143,7 @@ pub fn Roster.remove(edit self, item: Item) -> Entry<Value>? {
 
   entry = try @entries.swap_remove(item)
   if entry.status is :asked(_) { @asked.swap_remove(item) }
+  @searches.swap_remove(item)
   if entry.is_member() {
     edit own = @classes[entry.known()]
     if entry.status is :idle { own.idle.swap_remove(item) } else { own.asked_count -= 1 }
@@ -209,6 +224,7 @@ internal fn Roster.note_answer(edit self, item: Item, known: Prefix) {
   entry.path.push(known)
   entry.status = :idle
   @asked.swap_remove(item)
+  @journal.note(known)
 }
 
 fn Class.has_idle_tie(self) -> Bool { @size >= 2 and not @idle.is_empty() }
@@ -283,7 +299,7 @@ pub fn Roster.needs_feature(self, entry: Entry<Value>) -> Bool {
 
 // Returns an item to ask, so as to compare `item` with the members. Its own feature comes first,
 // and then those of the members that are closest to matching it.
-internal fn Roster.next_to_ask_for(self, item: Item) -> Item? {
+internal fn Roster.next_to_ask_for(edit self, item: Item) -> Item? {
   proved require @entries.get(item) is some(entry) and @nests(entry)
   claim if result is some(next) {
     @can_ask(next)
@@ -305,21 +321,37 @@ internal fn Roster.next_to_ask_for(self, item: Item) -> Item? {
   proof counts_other_members(self, item, entry.known())
   if entry.status is :idle and @needs_feature(entry) { return item }
 
-  var end = entry.path.size
-  while end > 0 {
-    decreases end
-    invariant end <= entry.path.size
-    invariant every each in entry.path[end..] {
-      each.length == @stage_count or not @has_other_idle(item, each)
-    }
+  var search = @searches.swap_remove(item) else Search.new(entry.path, @journal)
+  search.catch_up(entry.path, @journal)
+  next = @find_idle(item, edit search)
+  @searches[item] = search
+  next
+}
 
-    prefix = entry.path[end - 1]
+// Carries a search on, and stops it at the first place that has another idle member.
+fn Roster.find_idle(self, item: Item, edit search: Search) -> Item? {
+  entry = @entries[item]
+  while search.place() is some(at) {
+    prefix = entry.path[at]
     if prefix.length < @stage_count and @other_idle(item, prefix) is some(other) { return other }
-    end = @last_branch(entry, end - 1)
+    if @has_stragglers(prefix) { search.awaited = at }
+    search.pass(place => @last_branch(entry, place))
   }
 
   none
 }
+
+// Whether it's plain, without a search, that some member has yet to be compared with this item.
+internal fn Roster.is_plainly_unsettled(self, item: Item) -> Bool {
+  entry = @entries[item]
+  @needs_feature(entry)
+    or (@searches.get(item) is some(search)
+      and search.awaited is some(at)
+      and at < entry.known().length
+      and @has_stragglers(entry.path[at]))
+}
+
+pub fn Roster.end_search(edit self, item: Item) { @searches.swap_remove(item) }
 
 // Whether every other member has either been told apart from this entry or found equal to it.
 internal fn Roster.is_settled_for(self, entry: Entry<Value>) -> Bool {
@@ -362,6 +394,10 @@ fn Roster.last_branch(self, entry: Entry<Value>, end: Size) -> Size {
   }
 
   first
+}
+
+fn Roster.has_stragglers(self, prefix: Prefix) -> Bool {
+  @classes.get(prefix) is some(class) and class.has_stragglers()
 }
 
 fn Roster.class_size(self, prefix: Prefix) -> Size { @classes.get(prefix)?.size else 0 }
