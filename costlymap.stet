@@ -630,10 +630,34 @@ pub fn CostlyMap.costs(self) -> Costs {
     == @known_items().size * @stage_costs.sum()
 
   proof counts_each_stage_once(self, @known_items())
-  @costs_by((_, stage) => @stage_costs[stage])
+
+  // `sums[n]` is the cost of the first n stages.
+  var sums: List<i128> = [0]
+  for stage, cost in @stage_costs {
+    invariant sums.size == stage + 1
+    invariant every count, total in sums { total == @stage_costs[..count].sum() }
+
+    sums.push(sums[stage] + cost)
+  }
+
+  var costs = Costs {}
+  for at in 0..@roster.entries.size {
+    invariant @adds_up_by_stage(costs, @known_items()[..at])
+
+    entry = @roster.entries.value_at(at)
+    (reused, requested) = (sums[entry.reused_count], sums[entry.request_count()])
+    costs.reused += reused
+    costs.spent += requested - reused
+
+    rest = sums[@stage_costs.size] - requested
+    if @is_resolved_at(at) { costs.avoided += rest } else { costs.unresolved += rest }
+  }
+
+  costs
 }
 
-// Like `costs`, for features whose cost depends on the item, as that of a file's contents does.
+// Like `costs`, for features whose cost depends on the item, as that of a file's contents does. It
+// calls `cost_of` for every stage of every item.
 pub fn CostlyMap.costs_by(self, cost_of: fn(Item, Size) -> Cost) -> Costs {
   claim @adds_up(result, @known_items(), cost_of)
   claim if @charges_by_stage(cost_of) { @adds_up_by_stage(result, @known_items()) } by {
@@ -646,9 +670,7 @@ pub fn CostlyMap.costs_by(self, cost_of: fn(Item, Size) -> Cost) -> Costs {
 
     item = @roster.entries.key_at(at)
     entry = @roster.entries.value_at(at)
-    proof paths_nest(self, item)
-    is_resolved = entry.status is not :unreadable and @roster.is_settled_for(entry)
-    prove is_resolved == @is_resolved(item) by { settling_is_indexed(self, item) }
+    is_resolved = @is_resolved_at(at)
     prove entry.request_count() == @request_count(item)
 
     spec before = costs
@@ -678,6 +700,16 @@ pub fn CostlyMap.costs_by(self, cost_of: fn(Item, Size) -> Cost) -> Costs {
   }
 
   costs
+}
+
+// Whether the item at this position in the roster is readable, and needs no more features.
+fn CostlyMap.is_resolved_at(self, at: Size) -> Bool {
+  spec item = @roster.entries.key_at(at)
+  claim result == @is_resolved(item) by { settling_is_indexed(self, item) }
+
+  entry = @roster.entries.value_at(at)
+  proof paths_nest(self, item)
+  entry.status is not :unreadable and @roster.is_settled_for(entry)
 }
 
 fn CostlyMap.stored_where(self, is_wanted: fn(Entry<Value>) -> Bool) -> List<Item> {

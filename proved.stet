@@ -1,5 +1,5 @@
 // This file is only here for its proofs, and the package's users can't import it.
-import ./costlymap { CostlyMap, Cost, Verdict }
+import ./costlymap { CostlyMap, Cost, Costs, Verdict }
 
 pub type Numbers = CostlyMap<Int, Int, ()>
 
@@ -29,6 +29,11 @@ pub fn lookup_from(edit map: Numbers, sought: Int, readings: Readings) -> Verdic
 
 pub fn insert_from(edit map: Numbers, added: Int, readings: Readings) -> Verdict<Int> {
   map.insert_with(added, (), (item, stage) => read_from(readings, item, stage))
+}
+
+// A stage that's missing from the table costs nothing.
+pub fn costs_from(map: Numbers, prices: Map<(Int, Size), Cost>) -> Costs {
+  map.costs_by((item, stage) => prices.get((item, stage)) else 0)
 }
 
 // An importer that relies on a claim proves it again for its own types. The prover treats texts and
