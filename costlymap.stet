@@ -380,10 +380,55 @@ pub fn CostlyMap.lookup(edit self, item: Item, stamp: Str? = none) -> Progress<I
   }
 
   @note_stamp(item, stamp)
-  if not @roster.entries.has(item) { @roster.add(item, Entry {}) }
+  @get_to_know(item)
   prove @has_noted_stamp(item, stamp, old self) and @has_requested(none, old self)
   prove @keeps_requests_of(old self) and @revives_no_request_of(old self)
   prove @keeps_aside_all_of(old self) and @sets_aside_no_more_than(old self)
+
+  progress = @take_step(item)
+  prove @has_requested(if progress is :needs(request) { some(request) } else { none }, old self)
+  prove @sets_aside_no_more_than(old self) and @keeps_aside_all_of(old self)
+  prove if progress is :needs(request) {
+    any other, _ in @roster.entries {
+      @explains_request(request.item, other) and not @is_set_aside(other)
+    }
+  } by {
+    prove if progress is :needs(request) {
+      request.item == item or @explains_request(request.item, item)
+    }
+  }
+
+  progress
+}
+
+fn CostlyMap.get_to_know(edit self, item: Item) {
+  proved require @saved_for(item) is none
+  claim @knows(item) and @differs_only_at(item, old self)
+  claim if (old self).knows(item) { identical(self, old self) }
+  claim @has_only_made_request(none, old self)
+
+  if not @roster.entries.has(item) { @roster.add(item, Entry {}) }
+}
+
+fn CostlyMap.take_step(edit self, item: Item) -> Progress<Item> {
+  proved require @knows(item)
+  claim if result is :done(verdict) { @is_right(verdict, item) }
+  claim if result is :waiting { @must_wait_for(item) }
+  claim if @is_set_aside(item) or @has_match(item) { result is :done(_) }
+  claim @has_only_made_request(
+    if result is :needs(request) { some(request) } else { none },
+    old self,
+  )
+  claim every each: Item { @knows(each) == (old self).knows(each) }
+  claim if result is :needs(request) {
+    @has_just_made(request, old self)
+      and @roster.unasked_count() < (old @roster).unasked_count()
+      and if request.item == item {
+        @ties_with_stored(item, request.stage)
+      } else {
+        @is_member(request.item) and @tie(item, request.item, request.stage)
+      }
+  }
 
   if @is_set_aside(item) { return :done(:unreadable) }
   proof agreement_is_indexed(self, item)
@@ -393,12 +438,33 @@ pub fn CostlyMap.lookup(edit self, item: Item, stamp: Str? = none) -> Progress<I
   }
 
   proof paths_nest(self, item)
-  if @roster.next_to_ask_for(item) is some(next) { return :needs(@ask(next)) }
+  if @roster.next_to_ask_for(item) is some(next) {
+    proof agreement_is_indexed(self, item)
+    prove not @has_match(item)
+    prove next == item or @tie(item, next, @answers(next).size) by {
+      prove @entry_of(next).path.size == @answers(next).size + 1
+      ties_share_a_prefix(self, item, next, @answers(next).size)
+    }
+
+    spec before = self
+    request = @ask(next)
+    prove every each: Item {
+      @answers(each) == before.answers(each) and @is_member(each) == before.is_member(each)
+    }
+
+    prove not @has_match(item)
+    return :needs(request)
+  }
 
   proof settling_is_indexed(self, item)
   proof waiting_is_indexed(self, item)
   if @roster.is_plainly_unsettled(item) { return :waiting }
   @roster.end_search(item)
+  proof paths_nest(self, item)
+  proof agreement_is_indexed(self, item)
+  proof settling_is_indexed(self, item)
+  proof waiting_is_indexed(self, item)
+  prove not @has_match(item)
   if @roster.is_settled_for(@roster.entries[item]) { :done(:distinct) } else { :waiting }
 }
 
@@ -467,6 +533,7 @@ pub fn CostlyMap.answer(
   claim if request.map_id != @id { not result }
   claim @roster.unasked_count() == (old @roster).unasked_count()
   claim @request_count(asked) == (old self).request_count(asked)
+  claim @keeps_requests_besides(request, old self)
   claim if result {
     @answers(asked) == (old self).answers(asked) + [old feature]
       and @answers(asked).size == request.stage + 1
@@ -493,6 +560,7 @@ pub fn CostlyMap.set_aside(edit self, request: Request<Item>) -> ignorable Bool 
   claim if request.map_id != @id { not result }
   claim @roster.unasked_count() == (old @roster).unasked_count()
   claim @request_count(asked) == (old self).request_count(asked)
+  claim @keeps_requests_besides(request, old self)
   claim if result {
     @is_set_aside(asked) and @differs_only_at(asked, old self)
   } else {
@@ -644,13 +712,22 @@ pub fn CostlyMap.costs(self) -> Costs {
   for at in 0..@roster.entries.size {
     invariant @adds_up_by_stage(costs, @known_items()[..at])
 
+    spec before = costs
     entry = @roster.entries.value_at(at)
     (reused, requested) = (sums[entry.reused_count], sums[entry.request_count()])
+    spec item = @roster.entries.key_at(at)
+    prove entry.request_count() == @request_count(item)
+      and entry.reused_count == @reused_count(item)
+    proof splits_stage_costs(@stage_costs, @reused_count(item), @request_count(item))
+
     costs.reused += reused
     costs.spent += requested - reused
 
     rest = sums[@stage_costs.size] - requested
+    prove requested - reused == @stage_costs[@reused_count(item)..@request_count(item)].sum()
+    prove rest == @stage_costs[@request_count(item)..].sum()
     if @is_resolved_at(at) { costs.avoided += rest } else { costs.unresolved += rest }
+    proof adds_one_more(self, before, costs, at)
   }
 
   costs
@@ -1032,6 +1109,20 @@ pub spec fn CostlyMap.has_requested(
   }
 }
 
+// The same, and no value, stamp, mark of unreadability or earlier request has changed.
+spec fn CostlyMap.has_only_made_request(
+  self,
+  request: Request<Item>?,
+  earlier: CostlyMap<Item, Feature, Value>,
+) -> Bool {
+  @has_requested(request, earlier)
+    and @keeps_values_of(earlier)
+    and @keeps_stamps_of(earlier)
+    and @keeps_requests_of(earlier)
+    and @revives_no_request_of(earlier)
+    and every item: Item { @is_set_aside(item) == earlier.is_set_aside(item) }
+}
+
 // Each item that has been asked for more ties with another, on all the stages before its last
 // request. One of the two is stored, and the other item hadn't been set aside.
 pub spec fn CostlyMap.has_only_asked_about_ties(
@@ -1101,6 +1192,16 @@ pub spec fn CostlyMap.keeps_requests_of(self, earlier: CostlyMap<Item, Feature, 
     } else {
       @is_pending(request) or not earlier.is_pending(request)
     }
+  }
+}
+
+pub spec fn CostlyMap.keeps_requests_besides(
+  self,
+  request: Request<Item>,
+  earlier: CostlyMap<Item, Feature, Value>,
+) -> Bool {
+  every other: Request<Item> {
+    if other.ticket != request.ticket and earlier.is_pending(other) { @is_pending(other) }
   }
 }
 

@@ -293,6 +293,32 @@ proof fn sums_stage_costs<Item: Key + Copy + Owned>(
   }
 }
 
+proof fn adds_one_more<Item: Key + Copy + Owned, Feature: Key + Copy + Owned, Value: Owned>(
+  map: CostlyMap<Item, Feature, Value>,
+  before: Costs,
+  after: Costs,
+  at: Int,
+) {
+  require 0 <= at < map.known_items().size and map.adds_up_by_stage(before, map.known_items()[..at])
+
+  spec item = map.known_items()[at]
+  spec rest = map.stage_costs[map.request_count(item)..].sum()
+
+  require after.reused == before.reused + map.stage_costs[..map.reused_count(item)].sum()
+  require after.spent
+    == before.spent + map.stage_costs[map.reused_count(item)..map.request_count(item)].sum()
+  require after.avoided == before.avoided + (if map.is_resolved(item) { rest } else { 0 })
+  require after.unresolved == before.unresolved + (if map.is_resolved(item) { 0 } else { rest })
+
+  claim map.adds_up_by_stage(after, map.known_items()[..at + 1])
+}
+
+proof fn splits_stage_costs(stage_costs: [Cost], reused: Int, asked: Int) {
+  require 0 <= reused <= asked <= stage_costs.size
+  claim stage_costs[..reused].sum() + stage_costs[reused..asked].sum() == stage_costs[..asked].sum()
+  claim stage_costs[..asked].sum() + stage_costs[asked..].sum() == stage_costs.sum()
+}
+
 proof fn counts_each_stage_once<Item: Key + Copy + Owned, Feature: Key + Copy + Owned, Value: Owned>(
   map: CostlyMap<Item, Feature, Value>,
   items: [Item],

@@ -133,14 +133,14 @@ fn CostlyMap.answer_with<Item, Feature, Value, E>(
   claim @roster.unasked_count() == (old @roster).unasked_count()
   claim every item: Item { @request_count(item) == (old self).request_count(item) }
   claim @revives_no_request_of(old self)
-  claim every other: Request<Item> {
-    if other.ticket != request.ticket and (old self).is_pending(other) { @is_pending(other) }
-  }
-
+  claim @keeps_requests_besides(request, old self)
   claim @keeps_explanations_of(old self) by { explanations_last(old self, self) }
 
   found = read_feature(request.item, request.stage) catch failure {
     @set_aside(request)
+    prove @keeps_stamps_of(old self) and @differs_only_at(request.item, old self)
+    prove (old self).answers(request.item).size == request.stage
+    prove @answers(request.item).size == request.stage
     fail failure
   }
 
@@ -148,6 +148,10 @@ fn CostlyMap.answer_with<Item, Feature, Value, E>(
     some(feature) => @answer(request, feature)
     none => @set_aside(request)
   }
+
+  prove @keeps_stamps_of(old self) and @differs_only_at(request.item, old self)
+  prove (old self).answers(request.item).size == request.stage
+  prove @answers(request.item).size == request.stage + Int(not @is_set_aside(request.item))
 }
 
 // The claims above are written in terms of these definitions.

@@ -70,15 +70,16 @@ pub type Roster<Item: Key + Copy + Owned, Value: Owned> {
         == (@entries.get(item) is some(entry) and entry.is_idle_at(prefix))
     }
   }
-  claim every item: Item {
-    @asked.has(item) == (@entries.get(item) is some(entry) and entry.status is :asked(_))
-  }
+  claim @lists_the_asked()
   claim every prefix in @open {
     prefix.length < @stage_count and class_size(@classes, prefix) >= 2
   }
   claim every prefix: Prefix {
     if prefix.length < @stage_count and has_idle_tie(@classes, prefix) { @open.has(prefix) }
   }
+
+  // No search can miss a member that it's looking for.
+  claim @has_sound_searches()
 
 pub fn Roster.new(stage_count: Size) -> Roster<Item, Value> {
   Roster {
@@ -301,6 +302,7 @@ pub fn Roster.needs_feature(self, entry: Entry<Value>) -> Bool {
 // and then those of the members that are closest to matching it.
 internal fn Roster.next_to_ask_for(edit self, item: Item) -> Item? {
   proved require @entries.get(item) is some(entry) and @nests(entry)
+  claim @differs_only_in_searches(old self)
   claim if result is some(next) {
     @can_ask(next)
       and if next == item {
@@ -330,8 +332,18 @@ internal fn Roster.next_to_ask_for(edit self, item: Item) -> Item? {
 
 // Carries a search on, and stops it at the first place that has another idle member.
 fn Roster.find_idle(self, item: Item, edit search: Search) -> Item? {
+  proved require @entries.get(item) is some(entry) and @nests(entry) and @can_find_all(item, search)
+  claim @can_find_all(item, search) and search.seen_count == (old search).seen_count
+  claim if result is some(other) { @is_sought(item, other) }
+  claim if result is none {
+    every other, _ in @entries { not @is_sought(item, other) }
+  }
+
   entry = @entries[item]
   while search.place() is some(at) {
+    decreases (search.end, search.revisits.size)
+    invariant @can_find_all(item, search) and search.seen_count == (old search).seen_count
+
     prefix = entry.path[at]
     if prefix.length < @stage_count and @other_idle(item, prefix) is some(other) { return other }
     if @has_stragglers(prefix) { search.awaited = at }
@@ -342,7 +354,11 @@ fn Roster.find_idle(self, item: Item, edit search: Search) -> Item? {
 }
 
 // Whether it's plain, without a search, that some member has yet to be compared with this item.
-internal fn Roster.is_plainly_unsettled(self, item: Item) -> Bool {
+pub fn Roster.is_plainly_unsettled(self, item: Item) -> Bool {
+  claim if result {
+    @has_tie(@entries[item]) or @has_straggler_before(@entries[item])
+  }
+
   entry = @entries[item]
   @needs_feature(entry)
     or (@searches.get(item) is some(search)
@@ -351,7 +367,11 @@ internal fn Roster.is_plainly_unsettled(self, item: Item) -> Bool {
       and @has_stragglers(entry.path[at]))
 }
 
-pub fn Roster.end_search(edit self, item: Item) { @searches.swap_remove(item) }
+pub fn Roster.end_search(edit self, item: Item) {
+  claim @differs_only_in_searches(old self)
+
+  @searches.swap_remove(item)
+}
 
 // Whether every other member has either been told apart from this entry or found equal to it.
 internal fn Roster.is_settled_for(self, entry: Entry<Value>) -> Bool {
@@ -397,6 +417,10 @@ fn Roster.last_branch(self, entry: Entry<Value>, end: Size) -> Size {
 }
 
 fn Roster.has_stragglers(self, prefix: Prefix) -> Bool {
+  claim result == any _, entry in @entries { entry.ends_at(prefix) } by {
+    finds_stragglers(self, prefix)
+  }
+
   @classes.get(prefix) is some(class) and class.has_stragglers()
 }
 
@@ -489,6 +513,53 @@ pub spec fn Entry.is_asked_at(self, prefix: Prefix) -> Bool {
 pub spec fn Roster.differs_only_at(self, item: Item, earlier: Roster<Item, Value>) -> Bool {
   @stage_count == earlier.stage_count and every other: Item {
     other == item or identical(@entries.get(other), earlier.entries.get(other))
+  }
+}
+
+pub spec fn Roster.differs_only_in_searches(self, earlier: Roster<Item, Value>) -> Bool {
+  identical(@entries, earlier.entries) and @stage_count == earlier.stage_count
+}
+
+// This and `has_sound_searches` are opaque since few proofs need them, and they slow the rest down.
+spec fn Roster.lists_the_asked(self) -> Bool {
+  opaque
+
+  every item: Item {
+    @asked.has(item) == (@entries.get(item) is some(entry) and entry.status is :asked(_))
+  }
+}
+
+// Whether a lookup of `item` needs the next feature of `other`, which hasn't been asked for it.
+spec fn Roster.is_sought(self, item: Item, other: Item) -> Bool {
+  other != item
+    and @entries.get(item) is some(entry)
+    and @entries.get(other) is some(theirs)
+    and theirs.is_member()
+    and theirs.status is :idle
+    and 1 <= theirs.path.size <= @stage_count
+    and entry.holds(theirs.known())
+}
+
+// Each member that's sought is at a place that the search has yet to come to, or in the part of the
+// journal that it has yet to read.
+spec fn Roster.has_sound_searches(self) -> Bool {
+  opaque
+
+  every item, search in @searches {
+    @entries.has(item)
+      and search.seen_count <= @journal.count()
+      and every other, theirs in @entries {
+        if @is_sought(item, other) {
+          search.covers(theirs.known().length)
+            or @journal.may_have(theirs.known(), search.seen_count)
+        }
+      }
+  }
+}
+
+spec fn Roster.can_find_all(self, item: Item, search: Search) -> Bool {
+  every other, theirs in @entries {
+    if @is_sought(item, other) { search.covers(theirs.known().length) }
   }
 }
 

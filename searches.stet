@@ -33,10 +33,11 @@ pub fn Journal.note(edit self, prefix: Prefix) {
 
 // A place is a position on the item's path.
 pub type Search {
-  end: Size,                      // The places before this haven't been searched.
-  revisits: Heap<Size> = Heap(),  // These have, but an item has come to each of them since.
-  pub readonly seen_count: Int,   // It has read this much of the journal.
-  branch_count: Size = 0,         // It took this many binary searches to get to `end`.
+  pub readonly end: Size,  // The places before this haven't been searched.
+  // These have, but an item has come to each of them since.
+  pub readonly revisits: Heap<Size> = Heap(),
+  pub readonly seen_count: Int,  // It has read this much of the journal.
+  branch_count: Size = 0,        // It took this many binary searches to get to `end`.
 
   // The last place at which it passed a request that was out.
   pub awaited: Size? = none,
