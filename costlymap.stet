@@ -410,6 +410,7 @@ fn CostlyMap.get_to_know(edit self, item: Item) {
   if not @roster.entries.has(item) { @roster.add(item, Entry {}) }
 }
 
+// The rest of `lookup`, for an item that has its entry.
 fn CostlyMap.take_step(edit self, item: Item) -> Progress<Item> {
   proved require @knows(item)
   claim if result is :done(verdict) { @is_right(verdict, item) }
@@ -439,32 +440,18 @@ fn CostlyMap.take_step(edit self, item: Item) -> Progress<Item> {
 
   proof paths_nest(self, item)
   if @roster.next_to_ask_for(item) is some(next) {
-    proof agreement_is_indexed(self, item)
     prove not @has_match(item)
     prove next == item or @tie(item, next, @answers(next).size) by {
-      prove @entry_of(next).path.size == @answers(next).size + 1
       ties_share_a_prefix(self, item, next, @answers(next).size)
     }
 
-    spec before = self
-    request = @ask(next)
-    prove every each: Item {
-      @answers(each) == before.answers(each) and @is_member(each) == before.is_member(each)
-    }
-
-    prove not @has_match(item)
-    return :needs(request)
+    return :needs(@ask(next))
   }
 
   proof settling_is_indexed(self, item)
   proof waiting_is_indexed(self, item)
   if @roster.is_plainly_unsettled(item) { return :waiting }
   @roster.end_search(item)
-  proof paths_nest(self, item)
-  proof agreement_is_indexed(self, item)
-  proof settling_is_indexed(self, item)
-  proof waiting_is_indexed(self, item)
-  prove not @has_match(item)
   if @roster.is_settled_for(@roster.entries[item]) { :done(:distinct) } else { :waiting }
 }
 
@@ -702,7 +689,6 @@ pub fn CostlyMap.costs(self) -> Costs {
   // `sums[n]` is the cost of the first n stages.
   var sums: List<i128> = [0]
   for stage, cost in @stage_costs {
-    invariant sums.size == stage + 1
     invariant every count, total in sums { total == @stage_costs[..count].sum() }
 
     sums.push(sums[stage] + cost)
@@ -724,8 +710,6 @@ pub fn CostlyMap.costs(self) -> Costs {
     costs.spent += requested - reused
 
     rest = sums[@stage_costs.size] - requested
-    prove requested - reused == @stage_costs[@reused_count(item)..@request_count(item)].sum()
-    prove rest == @stage_costs[@request_count(item)..].sum()
     if @is_resolved_at(at) { costs.avoided += rest } else { costs.unresolved += rest }
     proof adds_one_more(self, before, costs, at)
   }

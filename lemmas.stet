@@ -340,12 +340,7 @@ proof fn counts_each_stage_once<Item: Key + Copy + Owned, Feature: Key + Copy + 
 
   if items.last() is some(last) {
     counts_each_stage_once(map, items[..items.size - 1])
-    spec asked = map.request_count(last)
-    spec reused = map.reused_count(last)
-    prove 0 <= reused <= asked <= map.stage_costs.size
-    prove map.stage_costs[..reused].sum() + map.stage_costs[reused..asked].sum()
-      == map.stage_costs[..asked].sum()
-    prove map.stage_costs[..asked].sum() + map.stage_costs[asked..].sum() == map.stage_costs.sum()
+    splits_stage_costs(map.stage_costs, map.reused_count(last), map.request_count(last))
   }
 }
 

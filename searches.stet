@@ -33,13 +33,16 @@ pub fn Journal.note(edit self, prefix: Prefix) {
 
 // A place is a position on the item's path.
 pub type Search {
-  pub readonly end: Size,  // The places before this haven't been searched.
-  // These have, but an item has come to each of them since.
+  // The places before `end` haven't been searched. Those in `revisits` have, but an item has come
+  // to each of them since.
+  pub readonly end: Size,
   pub readonly revisits: Heap<Size> = Heap(),
+
   pub readonly seen_count: Int,  // It has read this much of the journal.
   branch_count: Size = 0,        // It took this many binary searches to get to `end`.
 
-  // The last place at which it passed a request that was out.
+  // The last place at which it passed a request that was out. While one still is, the lookup can
+  // tell that it has to wait without another search.
   pub awaited: Size? = none,
 }
 
