@@ -1,11 +1,10 @@
 # Notes
 
 ## Open questions
-- **What becomes of a request that's out when its item is renamed?** The ticket doesn't say. Here it
-  stays pending, and its answer goes to the item under its new name, since asking again would break
-  rule 3, and dropping it rule 6. So a caller has to answer it for the item that moved, and not for
-  whatever has the old name now. One that can't be sure which it read calls `mark_changed` on the
-  new name. The alternative is to withdraw the request, and make that an exception to rule 3.
+- **Is a file whose permissions, owner or hard links changed still "untouched"?** Here it isn't, and
+  the demo reads it again. A new file can get the inode number, size and modification time of the
+  one that it replaces, and the change time that tells them apart also moves for those. Leaving it
+  out of the stamp would save those reads, and break rule 14.
 
 ## Rules that must always hold
 1. Two items are called equal only after every stage agrees.
@@ -19,7 +18,8 @@
 8. A map never accepts a request from a map with another id.
 9. A saved answer is used only for the same item with the same stamp.
 10. If stamps change whenever items do, and every item is readable, starting from a record never
-    changes the groups that I end up with.
+    changes the groups that I end up with. The exception is that a saved item that hasn't come can be
+    renamed over a stored one, which a new map would refuse.
 11. A record is taken whole or refused whole, and no bytes cause a panic.
 12. A rename never changes which items are equal, apart from removing the one that it replaces.
 13. A renamed item has its own answers, and none of the replaced item's.
@@ -37,7 +37,7 @@
 - Renaming a name that's none of those three changes nothing, and says so. Renaming an item to its
   own name succeeds, and changes nothing.
 - A request that's out follows its item through a rename, and `pending_requests` lists it under the
-  new name. One for the replaced item is withdrawn.
+  new name. Its answer goes to that item. One for the replaced item is withdrawn.
 - Equal items each keep their own value. A group has at least two items.
 - Lists of items are in the order of insertion, and groups in the order of their first items.
 - A lookup never finds the item itself. It stops at the first equal item that it knows of, which

@@ -110,8 +110,8 @@ message, and exits with 1.
 It knows files by their full paths. It stamps each with its device and inode numbers, its size, its
 exact modification time and its *change time*, which the system sets whenever the file is made,
 written, moved or linked, or its permissions change. So another file at the same path is read
-afresh, whatever its size and time, and so is every file in a record whose stamps have only those
-two.
+afresh, whatever its size and time. An older record, whose stamps have only those two, is accepted,
+but none of its answers is used.
 
 It starts from the record if one is there, and then replaces it in one step, leaving out the files
 that it didn't find. If the record is refused, it leaves it untouched and exits with 2. The record
@@ -168,12 +168,20 @@ a search, or while its saved answers are being used, is printed as it was when i
 - The map keeps two copies of a feature, which the items that tie on it share, and a record has one
   for each item. So give it a hash of a large file, and not the contents.
 
-Making or answering a request takes the same time however large the map or the ladder is. A step of
-a lookup does a binary search for each stage at which other items branch off. Inserting, changing,
-removing or setting aside an item takes time in proportion to its answers, and renaming one to those
-and the replaced item's. A million numbers with three stages took 2 to 4 seconds to insert, group
-and remove, in at most 650 MB, and half a second to rename. Two that tied on 200,000 stages took a
-quarter of a second.
+`next_request` and `answer` take the same time however large the map or the ladder is, and the time
+of `pending_requests` depends only on how many are out. Inserting, changing, removing or setting
+aside an item takes time in proportion to its answers, and renaming one to those and the replaced
+item's. A million numbers with three stages took 2 to 4 seconds to insert, group and remove, in at
+most 650 MB, and half a second to rename. Two that tied on 200,000 stages took a quarter of a second.
+
+A lookup does a binary search for each stage at which other items branch off, but each step carries
+on from the last, so there's no need to settle first. Among 1,000 near-copies of 10,000 stages, one
+made five million requests in 1.5 seconds, about twice as long as settling took. If several lookups
+take turns, each step also looks over the answers that have come since its last.
+
+`costs` takes time for the items, their answers and the ladder, and took a quarter of a second for a
+million items and 200,000 stages. **`costs_by` calls your closure for every stage of every item,**
+so it would take minutes there.
 
 Saving and starting take time in proportion to the items and their answers. For those million, it
 took under 6 seconds and 900 MB to settle them, save and start twice, and reuse every answer.
@@ -266,7 +274,8 @@ item, and the one it replaces is removed.
   fixed table of features and failures. None of the rules is proved for them with a closure that
   reads a file, uses any other port, or gives different results from call to call. To have the
   proofs there, call `next_request` or `lookup`, and then `answer`, as the demo does.
-- `costs_by` is proved only for the demo's closure and the one that `costs` gives it.
+- `costs_by` is proved only for the demo's closure, and for Ints with one that looks each cost up in
+  any fixed table.
 - They take your word for each feature and stamp, and for when an item has changed. So they won't
   catch an answer that was read from whatever has a renamed item's old name. They say nothing about
   giving a request to another map with the same id.
@@ -275,11 +284,13 @@ item, and the one it replaces is removed.
 - That a closure is called just once for each request, and that its failure reaches the caller.
 - That a call with a closure makes only the requests that `next_request` or `lookup` would. For
   example, it asks nothing for the sake of an item that it has just set aside.
+- That a lookup asks about the item itself first, and then about those that tie with it furthest.
 - The order of the lists, and that they repeat nothing, which is only proved for `groups`.
 - That a record is refused for damage, its label or its stages, and for the right one of those.
 - That the calls other than `from_record` don't panic, and the speed.
-- The demo's own code, including that an interrupted run leaves its record usable, and that its
-  listed access has no write but the record.
+- The demo's own code. That includes that files which are moved, swapped or rewritten, during a
+  search or between two, give no false groups, that an interrupted run leaves its record usable,
+  and that its listed access has no write but the record.
 
 The main test compares the map with a plain model, over random calls with many requests out at once,
 closures that fail, stamps, renames, fresh starts from records, and ladders of up to 70 stages. That
