@@ -122,7 +122,7 @@ fn main() {
   if Shape.scattered.request_count() != 5_001_492 { panic("wrong number of requests") }
   for shape in Shape.all {
     // The extra seconds are for a busy machine.
-    limit = run(shape, :settled_first, 60s) * 10 + 3s
+    limit = run(shape, :settled_first, 60s) * 5 + 5s
     for way in Way.all[1..] {
       // Once one original is stored, it would be found equal to the other.
       if way is not :insert_with or shape is not :two_originals { run(shape, way, limit) }
