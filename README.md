@@ -172,7 +172,8 @@ a search, or while its saved answers are being used, is printed as it was when i
 of `pending_requests` depends only on how many are out. Inserting, changing, removing or setting
 aside an item takes time in proportion to its answers, and renaming one to those and the replaced
 item's. A million numbers with three stages took 2 to 4 seconds to insert, group and remove, in at
-most 650 MB, and half a second to rename. Two that tied on 200,000 stages took a quarter of a second.
+most 650 MB, and half a second to rename. Two that tied on 200,000 stages took a quarter of a
+second.
 
 A lookup does a binary search for each stage at which other items branch off, but each step carries
 on from the last, so there's no need to settle first. Among 1,000 near-copies of 10,000 stages, one
