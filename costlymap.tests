@@ -40,6 +40,13 @@ test "each item is asked only as far as it ties" {
   expect map.feature("cow", 1) == 'o' and map.feature("cow", 2) is none
 }
 
+test "stages are asked for in the order given, even if their costs don't rise" {
+  var map = Words.new([100, 0, 1])
+  for word in ["cat", "cow", "dog"] { map.insert(word, 0) }
+  expect answer_all(edit map) == "cat0 cat1 cow0 cow1 dog0"
+  expect map.costs() == Costs { spent: 300, avoided: 3 }
+}
+
 test "an insertion asks about a stored item, but only for what's new" {
   var map = map_of(["cat", "cow"])
   answer_all(edit map)
@@ -105,6 +112,18 @@ fn look_up(edit map: Words, word: Str) -> (Verdict<Text>, Text) {
       :done(verdict) => return (verdict, asked.join(" "))
     }
   }
+}
+
+// Answers a lookup's next few requests, and returns them in the order that they were made.
+fn take_steps(edit map: Words, word: Str, count: Size) -> Text {
+  var asked = List<Text>()
+  for _ in 0..count {
+    :needs(request) = map.lookup(word) else panic("no request")
+    asked.push("{request.item}{request.stage}")
+    reply(edit map, request)
+  }
+
+  asked.join(" ")
 }
 
 test "a lookup in an empty map, or of its only item, asks for nothing" {
@@ -215,6 +234,14 @@ test "a changed item is asked again, and no other is" {
   expect answer_all(edit map) == "" and map.groups().is_empty()
 }
 
+test "a lookup carries on after a stored item has changed" {
+  var map = map_of(["cat"])
+  expect take_steps(edit map, "cats", 4) == "cats0 cat0 cats1 cat1"
+  map.mark_changed("cat")
+  expect look_up(edit map, "cats") == (:equal_to("cat"), "cat0 cat1 cats2 cat2")
+  expect map.costs().spent == 222
+}
+
 test "a request from before a change is refused, even once the same stage is asked for again" {
   var map = map_of(["cat", "cats"])
   stale = must_request(edit map)
@@ -300,6 +327,25 @@ test "a new stamp withdraws an item's request, and gives an unreadable one anoth
   expect not map.answer(stale, 'x') and reply(edit map, fresh)
 }
 
+// Looks up the name "upload" while it holds this word, and returns the verdict and how many
+// requests that took.
+fn look_up_upload(edit map: Words, word: Str, stamp: Str?) -> (Verdict<Text>, Int) {
+  var request_count = 0
+  verdict = map.lookup_with("upload", stamp: stamp, read_feature: (item, stage) => {
+    request_count += 1
+    if item == "upload" { word[stage] } else { item[stage] }
+  })
+
+  (verdict, request_count)
+}
+
+test "a name that's used for something else keeps its old verdict until it has a new stamp" {
+  var map = map_of(["cat"])
+  expect look_up_upload(edit map, "cat", "1") == (:equal_to("cat"), 6)
+  expect look_up_upload(edit map, "dog", none) == (:equal_to("cat"), 0)
+  expect look_up_upload(edit map, "dog", "2") == (:distinct, 1)
+}
+
 test "a removed item leaves its group, and nothing is asked for its sake" {
   var map = map_of(["cat", "cats", "cattle"])
   answer_all(edit map)
@@ -324,6 +370,14 @@ fn request_for(edit map: Words, word: Str) -> Request<Text> {
   request
 }
 
+test "a lookup carries on under its item's new name" {
+  var map = map_of(["cat"])
+  expect take_steps(edit map, "cats", 2) == "cats0 cat0"
+  map.rename("cats", "catch")
+  expect look_up(edit map, "catch") == (:equal_to("cat"), "catch1 cat1 catch2 cat2")
+  expect map.costs().spent == 222 and map.size == 1
+}
+
 test "a request follows its item through renames, and isn't made again" {
   var map = map_of(["cat", "cats"])
   request = request_for(edit map, "cat")
@@ -338,6 +392,16 @@ test "a request follows its item through renames, and isn't made again" {
   expect reply(edit map, first) and not reply(edit map, second) and map.renamed.is_empty()
   expect answer_all(edit map) == "cats0 cats1 cats2 cattle1 cattle2"
   expect map.groups() == [["cattle", "cats"]]
+}
+
+test "what an unknown item is moved over keeps its answers until it's marked changed" {
+  var map = map_of(["cat", "cats"])
+  answer_all(edit map)
+  expect not map.rename("dog", "cats") and map.groups() == [["cat", "cats"]]
+
+  map.mark_changed("cats")
+  map.answer(request_for(edit map, "cats"), 'd')
+  expect map.groups().is_empty()
 }
 
 test "a request from before a rename isn't for the next item to have the old name" {

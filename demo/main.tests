@@ -28,6 +28,26 @@ test "a file that can't be read is skipped, and shows in the exit code" {
   expect Console.out.utf8_lossy() == "heron = old/heron\nasked for 14096 bytes, and avoided 96024\n"
 }
 
+test "empty files are equal, and so are hard links, but a symbolic link is left out" {
+  io.make_folders("links")
+  for (name, contents) in [("a", ""), ("b", ""), ("c", "abc")] { io.save("links/{name}", contents) }
+  file_details.make_hard_link("links/c", "links/d")
+  file_details.make_symlink("c", "links/e")
+  Env.arguments = ["links"]
+  expect main() == 0
+  expect Console.out.utf8_lossy() == "a = b\nc = d\nasked for 12 bytes, and avoided 0\n"
+}
+
+test "a file's opening is its first 1,024 bytes" {
+  io.make_folders("edge")
+  for (name, ending) in [("same", "xx"), ("late", "xy"), ("early", "yx")] {
+    io.save("edge/{name}", "x".repeat(1023) + ending)
+  }
+
+  Env.arguments = ["edge"]
+  expect main() == 0 and Console.out.utf8_lossy() == "asked for 5122 bytes, and avoided 1025\n"
+}
+
 test "too few or too many arguments are refused" {
   Env.arguments = each<List<Text>>([], ["photos", "record", "more"])
   expect main() == 2 and Console.out.is_empty() and not io.exists("record")
@@ -131,6 +151,22 @@ test "a file whose permissions change is read again" {
   output_of()
   file_details.chmod("pair/b", 0o400)
   expect output_of() == "a = b\nasked for 3024 bytes, reused 3024, and avoided 10\n"
+}
+
+test "a file that gets a hard link is read again" {
+  io.make_folders("twins")
+  for name in ["1", "2"] { io.save("twins/{name}", "aaaa") }
+  expect output_of("twins") == "1 = 2\nasked for 16 bytes, reused 0, and avoided 0\n"
+  file_details.make_hard_link("twins/2", "outside")
+  expect output_of("twins") == "1 = 2\nasked for 8 bytes, reused 8, and avoided 0\n"
+}
+
+test "a search of a missing folder prints nothing, and leaves the record as it is" {
+  make_pair()
+  output_of()
+  record = io.read("record")
+  expect output_of("nowhere", status: 1) == "" and io.read("record") == record
+  expect Log.lines.join("\n").contains("nowhere")
 }
 
 test "a record that's refused is left as it is" {
