@@ -343,7 +343,9 @@ pub fn CostlyMap.next_request(edit self) -> Request<Item>? {
   claim (result is none) == (old self).has_asked_all_it_can()
   claim if result is none { identical(self, old self) }
 
-  prove every item, _ in @roster.entries { @needs_feature(item) == @roster.is_tied(item) } by {
+  prove every item, _ in @roster.entries {
+    @needs_feature(item) == @roster.item_needs_feature(item)
+  } by {
     ties_are_indexed(self, item)
   }
 

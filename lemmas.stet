@@ -53,7 +53,7 @@ proof fn ties_are_indexed<Item: Key + Copy + Owned, Feature: Key + Copy + Owned,
   item: Item,
 ) {
   require map.roster.entries.has(item)
-  claim map.needs_feature(item) == map.roster.is_tied(item)
+  claim map.needs_feature(item) == map.roster.item_needs_feature(item)
 
   spec known = map.roster.entries[item].known()
   prove every other, entry in map.roster.entries {
@@ -108,7 +108,7 @@ proof fn settling_is_indexed<Item: Key + Copy + Owned, Feature: Key + Copy + Own
 ) {
   spec entry = map.entry_of(item)
   claim map.is_settled_for(item)
-    == (not map.roster.has_tie(entry) and not map.roster.has_straggler_before(entry))
+    == (not map.roster.entry_needs_feature(entry) and not map.roster.has_straggler_before(entry))
 
   roster.counts_other_members(map.roster, item, entry.known())
   prove every other, theirs in map.roster.entries {
@@ -126,12 +126,12 @@ proof fn whole_settling_is_indexed<Item: Key + Copy + Owned, Feature: Key + Copy
   map: CostlyMap<Item, Feature, Value>,
 ) {
   claim map.is_settled() == every item, entry in map.roster.entries {
-    not (entry.is_member() and map.roster.is_tied(item))
+    not (entry.is_member() and map.roster.item_needs_feature(item))
   }
 
   settled_means_no_needs(map)
   prove every item, _ in map.roster.entries {
-    map.needs_feature(item) == map.roster.is_tied(item)
+    map.needs_feature(item) == map.roster.item_needs_feature(item)
   } by {
     ties_are_indexed(map, item)
   }
@@ -160,7 +160,7 @@ proof fn waiting_is_indexed<Item: Key + Copy + Owned, Feature: Key + Copy + Owne
 
   spec entry = map.roster.entries[item]
 
-  require not (entry.status is :idle and map.roster.is_tied(item))
+  require not (entry.status is :idle and map.roster.item_needs_feature(item))
   require every prefix in entry.path {
     prefix.length == map.roster.stage_count or not map.roster.has_other_idle(item, prefix)
   }

@@ -1,4 +1,10 @@
-// Keeps an entry for each item, and an index of which items tie.
+// Keeps an entry for each item, an index of which items tie, the set of items that have a request
+// out, and the search of each lookup that's unfinished.
+//
+// A *member* is a stored item that hasn't been set aside. An item's *path* has a prefix for each
+// number of its answers, and a prefix's *class* is the members that have it on their paths. Those
+// whose answers go no further are the class's *stragglers*. Until they're asked for more, and
+// answer, they can't be told from the rest of the class.
 //
 // `note_request` and `note_answer` run once for each feature, so they touch just the end of an
 // entry's path. Any other change removes the entry and adds it back, which walks all of it.
@@ -48,7 +54,7 @@ pub type Roster<Item: Key + Copy + Owned, Value: Owned> {
   pub readonly classes: Map<Prefix, Class<Item>>,
   pub readonly asked: Set<Item>,  // The items that have a request out, stored or not.
 
-  // The classes that have a tie, and a member who can be asked for a feature that may break it.
+  // The classes that have a stage left, and a member to ask for it.
   open: Set<Prefix>,
 
   // How far each unfinished lookup has got, and what it may have missed since.
@@ -75,7 +81,7 @@ pub type Roster<Item: Key + Copy + Owned, Value: Owned> {
     prefix.length < @stage_count and class_size(@classes, prefix) >= 2
   }
   claim every prefix: Prefix {
-    if prefix.length < @stage_count and has_idle_tie(@classes, prefix) { @open.has(prefix) }
+    if prefix.length < @stage_count and has_member_to_ask(@classes, prefix) { @open.has(prefix) }
   }
 
   // No search can miss a member that it's looking for.
@@ -115,14 +121,14 @@ internal fn Roster.add(edit self, item: Item, take entry: Entry<Value>) {
       }
 
       invariant every each: Prefix {
-        if each.length < @stage_count and has_idle_tie(@classes, each) {
+        if each.length < @stage_count and has_member_to_ask(@classes, each) {
           @open.has(each) or (each == entry.known() and at <= each.length)
         }
       }
 
       edit class = @classes.get_or_insert(prefix, Class {})
       class.size += 1
-      if class.has_idle_tie() and prefix.length < @stage_count { @open.add(prefix) }
+      if class.has_member_to_ask() and prefix.length < @stage_count { @open.add(prefix) }
     }
   }
 
@@ -161,12 +167,12 @@ pub fn Roster.remove(edit self, item: Item) -> Entry<Value>? {
       }
 
       invariant every each: Prefix {
-        if each.length < @stage_count and has_idle_tie(@classes, each) { @open.has(each) }
+        if each.length < @stage_count and has_member_to_ask(@classes, each) { @open.has(each) }
       }
 
       edit class = @classes[prefix]
       class.size -= 1
-      if not class.has_idle_tie() { @open.swap_remove(prefix) }
+      if not class.has_member_to_ask() { @open.swap_remove(prefix) }
       if class.size == 0 { @classes.swap_remove(prefix) }
     }
   }
@@ -192,7 +198,7 @@ internal fn Roster.note_request(edit self, item: Item, ticket: Size) {
     edit own = @classes[entry.known()]
     own.idle.swap_remove(item)
     own.asked_count += 1
-    if not own.has_idle_tie() { @open.swap_remove(entry.known()) }
+    if not own.has_member_to_ask() { @open.swap_remove(entry.known()) }
   }
 }
 
@@ -219,7 +225,7 @@ internal fn Roster.note_answer(edit self, item: Item, known: Prefix) {
     edit class = @classes.get_or_insert(known, Class {})
     class.size += 1
     class.idle.add(item)
-    if class.has_idle_tie() and known.length < @stage_count { @open.add(known) }
+    if class.has_member_to_ask() and known.length < @stage_count { @open.add(known) }
   }
 
   entry.path.push(known)
@@ -228,7 +234,8 @@ internal fn Roster.note_answer(edit self, item: Item, known: Prefix) {
   @journal.note(known)
 }
 
-fn Class.has_idle_tie(self) -> Bool { @size >= 2 and not @idle.is_empty() }
+// Whether the class has a tie, and a straggler who hasn't been asked for a feature to break it.
+fn Class.has_member_to_ask(self) -> Bool { @size >= 2 and not @idle.is_empty() }
 
 // Whether some member's answers go no further than this class's prefix.
 pub fn Class.has_stragglers(self) -> Bool { @asked_count > 0 or not @idle.is_empty() }
@@ -236,17 +243,19 @@ pub fn Class.has_stragglers(self) -> Bool { @asked_count > 0 or not @idle.is_emp
 // Returns a member that ties with another, and hasn't been asked for its next feature.
 pub fn Roster.next_to_ask(self) -> Item? {
   claim if result is some(item) {
-    @can_ask(item) and @entries[item].is_member() and @is_tied(item)
+    @can_ask(item) and @entries[item].is_member() and @item_needs_feature(item)
   }
 
   claim if result is none {
     every item, entry in @entries {
-      not (entry.is_member() and entry.status is :idle and @is_tied(item))
+      not (entry.is_member() and entry.status is :idle and @item_needs_feature(item))
     }
   }
 
   prove every item, entry in @entries {
-    if entry.is_member() and entry.status is :idle and @is_tied(item) { @open.has(entry.known()) }
+    if entry.is_member() and entry.status is :idle and @item_needs_feature(item) {
+      @open.has(entry.known())
+    }
   } by {
     counts_other_members(self, item, entry.known())
     prove is_listed(@classes, entry.known(), item)
@@ -259,10 +268,11 @@ pub fn Roster.next_to_ask(self) -> Item? {
 
 // Whether every two members have either been told apart or found equal.
 pub fn Roster.is_settled(self) -> Bool {
-  claim result == every item, entry in @entries { not (entry.is_member() and @is_tied(item)) }
+  claim result
+    == every item, entry in @entries { not (entry.is_member() and @item_needs_feature(item)) }
 
   prove every item, entry in @entries {
-    if entry.is_member() and @is_tied(item) {
+    if entry.is_member() and @item_needs_feature(item) {
       @classes.get(entry.known()) is some(class) and class.size >= 2 and class.has_stragglers()
     }
   } by {
@@ -272,12 +282,12 @@ pub fn Roster.is_settled(self) -> Bool {
 
   prove every prefix, class in @classes {
     if prefix.length != @stage_count and class.size >= 2 and class.has_stragglers() {
-      any item, entry in @entries { entry.is_member() and @is_tied(item) }
+      any item, entry in @entries { entry.is_member() and @item_needs_feature(item) }
     }
   } by {
     finds_stragglers(self, prefix)
     prove every item, entry in @entries {
-      if entry.ends_at(prefix) { @is_tied(item) }
+      if entry.ends_at(prefix) { @item_needs_feature(item) }
     } by {
       counts_other_members(self, item, prefix)
     }
@@ -288,14 +298,10 @@ pub fn Roster.is_settled(self) -> Bool {
   })
 }
 
-// Whether some member other than `entry` has this prefix, which is one of that entry's own.
-fn Roster.has_rival(self, entry: Entry<Value>, prefix: Prefix) -> Bool {
-  @classes.get(prefix) is some(class) and class.size > if entry.is_member() { 1 } else { 0 }
-}
-
-// Whether an entry has a stage left, and ties with a member on all those before it.
-pub fn Roster.needs_feature(self, entry: Entry<Value>) -> Bool {
-  entry.known().length < @stage_count and @has_rival(entry, entry.known())
+// Whether an entry has a stage left, and ties with another member on all those before it.
+fn Roster.needs_feature(self, entry: Entry<Value>) -> Bool {
+  known = entry.known()
+  known.length < @stage_count and @class_size(known) > Int(entry.is_member())
 }
 
 // Returns an item to ask, so as to compare `item` with the members. Its own feature comes first,
@@ -312,7 +318,10 @@ internal fn Roster.next_to_ask_for(edit self, item: Item) -> Item? {
       }
   }
 
-  claim if result is none { not (@entries[item].status is :idle and @is_tied(item)) }
+  claim if result is none {
+    not (@entries[item].status is :idle and @item_needs_feature(item))
+  }
+
   claim if result is none {
     every prefix in @entries[item].path {
       prefix.length == @stage_count or not @has_other_idle(item, prefix)
@@ -356,7 +365,7 @@ fn Roster.find_idle(self, item: Item, edit search: Search) -> Item? {
 // Whether it's plain, without a search, that some member has yet to be compared with this item.
 pub fn Roster.is_plainly_unsettled(self, item: Item) -> Bool {
   claim if result {
-    @has_tie(@entries[item]) or @has_straggler_before(@entries[item])
+    @entry_needs_feature(@entries[item]) or @has_straggler_before(@entries[item])
   }
 
   entry = @entries[item]
@@ -376,14 +385,7 @@ pub fn Roster.end_search(edit self, item: Item) {
 // Whether every other member has either been told apart from this entry or found equal to it.
 internal fn Roster.is_settled_for(self, entry: Entry<Value>) -> Bool {
   proved require entry.fits(@stage_count) and @nests(entry)
-  claim result == (not @has_tie(entry) and not @has_straggler_before(entry))
-
-  prove every prefix in entry.path {
-    (@classes.get(prefix) is some(class) and class.has_stragglers())
-      == any _, other in @entries { other.ends_at(prefix) }
-  } by {
-    finds_stragglers(self, prefix)
-  }
+  claim result == (not @entry_needs_feature(entry) and not @has_straggler_before(entry))
 
   if @needs_feature(entry) { return false }
   var end = @last_branch(entry, entry.known().length)
@@ -392,7 +394,7 @@ internal fn Roster.is_settled_for(self, entry: Entry<Value>) -> Bool {
     invariant end < entry.path.size
     invariant @has_no_straggler_in(entry, end, entry.path.size - 1)
 
-    if @classes[entry.path[end - 1]].has_stragglers() { return false }
+    if @has_stragglers(entry.path[end - 1]) { return false }
     end = @last_branch(entry, end - 1)
   }
 
@@ -575,15 +577,15 @@ pub spec fn Roster.has_other_idle(self, item: Item, prefix: Prefix) -> Bool {
   any other, entry in @entries { other != item and entry.is_idle_at(prefix) }
 }
 
-// Whether an item has a stage left, and another member has all of its answers.
-pub spec fn Roster.is_tied(self, item: Item) -> Bool {
+// What `needs_feature` should say of an item in the roster, found by looking at each other entry.
+pub spec fn Roster.item_needs_feature(self, item: Item) -> Bool {
   @entries.get(item) is some(entry)
     and 1 <= entry.path.size <= @stage_count
     and @has_other_member(item, entry.known())
 }
 
-// The same, for an entry that needn't be in the roster.
-pub spec fn Roster.has_tie(self, entry: Entry<Value>) -> Bool {
+// The same, found by counting the members. This suits an entry that isn't in the roster too.
+pub spec fn Roster.entry_needs_feature(self, entry: Entry<Value>) -> Bool {
   1 <= entry.path.size <= @stage_count
     and member_count(@entries, entry.known()) > (if entry.is_member() { 1 } else { 0 })
 }
@@ -656,11 +658,11 @@ spec fn class_asked_count<Item: Key + Copy + Owned>(
   if classes.get(prefix) is some(class) { class.asked_count } else { 0 }
 }
 
-spec fn has_idle_tie<Item: Key + Copy + Owned>(
+spec fn has_member_to_ask<Item: Key + Copy + Owned>(
   classes: Map<Prefix, Class<Item>>,
   prefix: Prefix,
 ) -> Bool {
-  classes.get(prefix) is some(class) and class.has_idle_tie()
+  classes.get(prefix) is some(class) and class.has_member_to_ask()
 }
 
 spec fn is_listed<Item: Key + Copy + Owned>(
