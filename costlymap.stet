@@ -12,7 +12,7 @@ part readers, saving, lemmas
 import bytes { Anywhere, Bytes }
 import ./prefixes { Prefix, Prefixes }
 import ./records
-import ./roster { Entry, Roster, Stored }
+import ./roster { Entry, Roster, Step, Stored }
 
 // What one feature costs to work out, in any unit that the caller likes.
 pub type Cost = Int where it >= 0
@@ -412,7 +412,7 @@ fn CostlyMap.get_to_know(edit self, item: Item) {
   if not @roster.entries.has(item) { @roster.add(item, Entry {}) }
 }
 
-// The rest of `lookup`, for an item that has its entry.
+// The rest of `lookup`, for an item that has its entry. The roster decides, and this acts on that.
 fn CostlyMap.take_step(edit self, item: Item) -> Progress<Item> {
   proved require @knows(item)
   claim if result is :done(verdict) { @is_right(verdict, item) }
@@ -434,27 +434,16 @@ fn CostlyMap.take_step(edit self, item: Item) -> Progress<Item> {
   }
 
   if @is_set_aside(item) { return :done(:unreadable) }
-  proof agreement_is_indexed(self, item)
-  if @roster.find_equal(item) is some(other) {
-    @roster.end_search(item)
-    return :done(:equal_to(other))
-  }
-
   proof paths_nest(self, item)
-  if @roster.next_to_ask_for(item) is some(next) {
-    prove not @has_match(item)
-    prove next == item or @tie(item, next, @answers(next).size) by {
-      ties_share_a_prefix(self, item, next, @answers(next).size)
-    }
+  step = @roster.next_step(item)
+  proof steps_are_indexed(self, item, step)
 
-    return :needs(@ask(next))
+  match take step {
+    :equal_to(other) => :done(:equal_to(other))
+    :ask(next) => :needs(@ask(next))
+    :wait => :waiting
+    :distinct => :done(:distinct)
   }
-
-  proof settling_is_indexed(self, item)
-  proof waiting_is_indexed(self, item)
-  if @roster.is_plainly_unsettled(item) { return :waiting }
-  @roster.end_search(item)
-  if @roster.is_settled_for(@roster.entries[item]) { :done(:distinct) } else { :waiting }
 }
 
 fn CostlyMap.ask(edit self, take item: Item) -> Request<Item> {

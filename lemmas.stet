@@ -107,8 +107,7 @@ proof fn settling_is_indexed<Item: Key + Copy + Owned, Feature: Key + Copy + Own
   item: Item,
 ) {
   spec entry = map.entry_of(item)
-  claim map.is_settled_for(item)
-    == (not map.roster.entry_needs_feature(entry) and not map.roster.has_straggler_before(entry))
+  claim map.is_settled_for(item) == not map.roster.is_undecided(entry)
 
   roster.counts_other_members(map.roster, item, entry.known())
   prove every other, theirs in map.roster.entries {
@@ -156,15 +155,7 @@ proof fn waiting_is_indexed<Item: Key + Copy + Owned, Feature: Key + Copy + Owne
   map: CostlyMap<Item, Feature, Value>,
   item: Item,
 ) {
-  require map.roster.entries.has(item) and not map.is_set_aside(item)
-
-  spec entry = map.roster.entries[item]
-
-  require not (entry.status is :idle and map.roster.item_needs_feature(item))
-  require every prefix in entry.path {
-    prefix.length == map.roster.stage_count or not map.roster.has_other_idle(item, prefix)
-  }
-
+  require not map.is_set_aside(item) and map.roster.has_nobody_to_ask_for(item)
   claim map.is_settled_for(item) or map.must_wait_for(item)
 
   prove every other, theirs in map.roster.entries {
@@ -182,6 +173,27 @@ proof fn waiting_is_indexed<Item: Key + Copy + Owned, Feature: Key + Copy + Owne
       not map.roster.has_other_idle(item, theirs.known())
     }
   }
+}
+
+// What each of the roster's steps means in terms of answers.
+proof fn steps_are_indexed<Item: Key + Copy + Owned, Feature: Key + Copy + Owned, Value: Owned>(
+  map: CostlyMap<Item, Feature, Value>,
+  item: Item,
+  step: Step<Item>,
+) {
+  require not map.is_set_aside(item) and map.roster.is_next_step(step, item)
+  claim (step is :equal_to(_)) == map.has_match(item)
+  claim match step {
+    :equal_to(other) => map.is_match(item, other)
+    :ask(next) => next == item or map.tie(item, next, map.answers(next).size)
+    :wait => map.must_wait_for(item)
+    :distinct => map.is_right(:distinct, item)
+  }
+
+  agreement_is_indexed(map, item)
+  settling_is_indexed(map, item)
+  if step is :ask(next) { ties_share_a_prefix(map, item, next, map.answers(next).size) }
+  if step is :wait { waiting_is_indexed(map, item) }
 }
 
 // A tie that explained a request still does so after later answers.

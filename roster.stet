@@ -1,5 +1,5 @@
 // Keeps an entry for each item, an index of which items tie, the set of items that have a request
-// out, and the search of each lookup that's unfinished.
+// out, and the search of each lookup that's unfinished. The lookups are in steps.stet.
 //
 // A *member* is a stored item that hasn't been set aside. An item's *path* has a prefix for each
 // number of its answers, and a prefix's *class* is the members that have it on their paths. Those
@@ -11,6 +11,8 @@
 //
 // A function with a `proved require` is `internal`. If it were `pub`, every program that imports
 // the package would have to prove that, and all the claims that it rests on.
+part steps
+
 import ./prefixes { Prefix }
 import ./searches { Journal, Search }
 
@@ -304,88 +306,10 @@ fn Roster.needs_feature(self, entry: Entry<Value>) -> Bool {
   known.length < @stage_count and @class_size(known) > Int(entry.is_member())
 }
 
-// Returns an item to ask, so as to compare `item` with the members. Its own feature comes first,
-// and then those of the members that are closest to matching it.
-internal fn Roster.next_to_ask_for(edit self, item: Item) -> Item? {
-  proved require @entries.get(item) is some(entry) and @nests(entry)
-  claim @differs_only_in_searches(old self)
-  claim if result is some(next) {
-    @can_ask(next)
-      and if next == item {
-        @has_other_member(item, @entries[item].known())
-      } else {
-        @entries[next].is_member() and @entries[item].path.has(@entries[next].known())
-      }
-  }
-
-  claim if result is none {
-    not (@entries[item].status is :idle and @item_needs_feature(item))
-  }
-
-  claim if result is none {
-    every prefix in @entries[item].path {
-      prefix.length == @stage_count or not @has_other_idle(item, prefix)
-    }
-  }
-
-  entry = @entries[item]
-  proof counts_other_members(self, item, entry.known())
-  if entry.status is :idle and @needs_feature(entry) { return item }
-
-  var search = @searches.swap_remove(item) else Search.new(entry.path, @journal)
-  search.catch_up(entry.path, @journal)
-  next = @find_idle(item, edit search)
-  @searches[item] = search
-  next
-}
-
-// Carries a search on, and stops it at the first place that has another idle member.
-fn Roster.find_idle(self, item: Item, edit search: Search) -> Item? {
-  proved require @entries.get(item) is some(entry) and @nests(entry) and @can_find_all(item, search)
-  claim @can_find_all(item, search) and search.seen_count == (old search).seen_count
-  claim if result is some(other) { @is_sought(item, other) }
-  claim if result is none {
-    every other, _ in @entries { not @is_sought(item, other) }
-  }
-
-  entry = @entries[item]
-  while search.place() is some(at) {
-    decreases (search.end, search.revisits.size)
-    invariant @can_find_all(item, search) and search.seen_count == (old search).seen_count
-
-    prefix = entry.path[at]
-    if prefix.length < @stage_count and @other_idle(item, prefix) is some(other) { return other }
-    if @has_stragglers(prefix) { search.awaited = at }
-    search.pass(place => @last_branch(entry, place))
-  }
-
-  none
-}
-
-// Whether it's plain, without a search, that some member has yet to be compared with this item.
-pub fn Roster.is_plainly_unsettled(self, item: Item) -> Bool {
-  claim if result {
-    @entry_needs_feature(@entries[item]) or @has_straggler_before(@entries[item])
-  }
-
-  entry = @entries[item]
-  @needs_feature(entry)
-    or (@searches.get(item) is some(search)
-      and search.awaited is some(at)
-      and at < entry.known().length
-      and @has_stragglers(entry.path[at]))
-}
-
-pub fn Roster.end_search(edit self, item: Item) {
-  claim @differs_only_in_searches(old self)
-
-  @searches.swap_remove(item)
-}
-
 // Whether every other member has either been told apart from this entry or found equal to it.
 internal fn Roster.is_settled_for(self, entry: Entry<Value>) -> Bool {
   proved require entry.fits(@stage_count) and @nests(entry)
-  claim result == (not @entry_needs_feature(entry) and not @has_straggler_before(entry))
+  claim result == not @is_undecided(entry)
 
   if @needs_feature(entry) { return false }
   var end = @last_branch(entry, entry.known().length)
@@ -428,23 +352,6 @@ fn Roster.has_stragglers(self, prefix: Prefix) -> Bool {
 
 fn Roster.class_size(self, prefix: Prefix) -> Size { @classes.get(prefix)?.size else 0 }
 
-// Returns another member that's known to agree with `item` at every stage.
-pub fn Roster.find_equal(self, item: Item) -> Item? {
-  claim if result is some(other) {
-    other != item
-      and @entries.get(other) is some(entry)
-      and entry.path.size == @stage_count + 1
-      and entry.is_idle_at(@entries[item].known())
-  }
-
-  claim if result is none {
-    @entries[item].path.size <= @stage_count or not @has_other_member(item, @entries[item].known())
-  }
-
-  known = @entries[item].known()
-  if known.length == @stage_count { @other_idle(item, known) } else { none }
-}
-
 // Returns the members that are known to agree with `entry` at every stage.
 internal fn Roster.equal_members(self, entry: Entry<Value>) -> List<Item> {
   proved require entry.fits(@stage_count)
@@ -466,22 +373,6 @@ internal fn Roster.equal_members(self, entry: Entry<Value>) -> List<Item> {
   } else {
     []
   }
-}
-
-fn Roster.other_idle(self, item: Item, prefix: Prefix) -> Item? {
-  claim (result is not none) == @has_other_idle(item, prefix)
-  claim if result is some(other) { other != item and is_listed(@classes, prefix, other) }
-
-  prove every other, entry in @entries {
-    entry.is_idle_at(prefix) == is_listed(@classes, prefix, other)
-  }
-
-  class = try @classes.get(prefix)
-  for other in class.idle {
-    if other != item { return other }
-  }
-
-  none
 }
 
 // The claims above are written in terms of these definitions.
@@ -518,50 +409,12 @@ pub spec fn Roster.differs_only_at(self, item: Item, earlier: Roster<Item, Value
   }
 }
 
-pub spec fn Roster.differs_only_in_searches(self, earlier: Roster<Item, Value>) -> Bool {
-  identical(@entries, earlier.entries) and @stage_count == earlier.stage_count
-}
-
 // This and `has_sound_searches` are opaque since few proofs need them, and they slow the rest down.
 spec fn Roster.lists_the_asked(self) -> Bool {
   opaque
 
   every item: Item {
     @asked.has(item) == (@entries.get(item) is some(entry) and entry.status is :asked(_))
-  }
-}
-
-// Whether a lookup of `item` needs the next feature of `other`, which hasn't been asked for it.
-spec fn Roster.is_sought(self, item: Item, other: Item) -> Bool {
-  other != item
-    and @entries.get(item) is some(entry)
-    and @entries.get(other) is some(theirs)
-    and theirs.is_member()
-    and theirs.status is :idle
-    and 1 <= theirs.path.size <= @stage_count
-    and entry.holds(theirs.known())
-}
-
-// Each member that's sought is at a place that the search has yet to come to, or in the part of the
-// journal that it has yet to read.
-spec fn Roster.has_sound_searches(self) -> Bool {
-  opaque
-
-  every item, search in @searches {
-    @entries.has(item)
-      and search.seen_count <= @journal.count()
-      and every other, theirs in @entries {
-        if @is_sought(item, other) {
-          search.covers(theirs.known().length)
-            or @journal.may_have(theirs.known(), search.seen_count)
-        }
-      }
-  }
-}
-
-spec fn Roster.can_find_all(self, item: Item, search: Search) -> Bool {
-  every other, theirs in @entries {
-    if @is_sought(item, other) { search.covers(theirs.known().length) }
   }
 }
 
@@ -595,6 +448,11 @@ pub spec fn Roster.has_straggler_before(self, entry: Entry<Value>) -> Bool {
   any _, other in @entries {
     1 <= other.path.size < entry.path.size and other.ends_at(entry.path[other.path.size - 1])
   }
+}
+
+// Whether some other member is neither known to equal this entry nor known to differ from it.
+pub spec fn Roster.is_undecided(self, entry: Entry<Value>) -> Bool {
+  @entry_needs_feature(entry) or @has_straggler_before(entry)
 }
 
 // Whether no member's answers end at one of these places on the entry's path.

@@ -9,7 +9,9 @@ import ./prefixes { Prefix }
 // The prefixes at which items have lately come to stop, oldest first.
 pub type Journal { capacity: Size, recent: Deque<Prefix> = Deque(), dropped_count: Size = 0 }
 
-pub fn Journal.new(capacity: Size) -> Journal { Journal { capacity } }
+// A search makes at most one binary search for each place on its path, and starts again rather than
+// read more prefixes than that. So there's no use in keeping more than about one for each stage.
+pub fn Journal.new(stage_count: Size) -> Journal { Journal { capacity: stage_count } }
 
 // Returns how many prefixes have ever been noted.
 pub fn Journal.count(self) -> Int { @dropped_count + @recent.size }
@@ -41,9 +43,8 @@ pub type Search {
   pub readonly seen_count: Int,  // It has read this much of the journal.
   branch_count: Size = 0,        // It took this many binary searches to get to `end`.
 
-  // The last place at which it passed a request that was out. While one still is, the lookup can
-  // tell that it has to wait without another search.
-  pub awaited: Size? = none,
+  // The last place that it passed with stragglers, whose answers the lookup may have to wait for.
+  pub readonly awaited: Size? = none,
 }
 
 pub fn Search.new(path: [Prefix], journal: Journal) -> Search {
@@ -83,7 +84,8 @@ pub fn Search.place(self) -> Size? {
 }
 
 // Moves on from that place. `last_branch` returns the end of what's left to search before it.
-pub fn Search.pass(edit self, last_branch: fn(Size) -> Size) {
+pub fn Search.pass(edit self, has_stragglers: Bool, last_branch: fn(Size) -> Size) {
+  if has_stragglers { @awaited = @place() }
   if @revisits.pop(is_later) is none {
     @end = last_branch(@end - 1)
     @branch_count += 1
