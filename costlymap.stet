@@ -7,15 +7,12 @@
 
 pub module
 
-part readers, saving, lemmas
+part readers, saving, costs, lemmas
 
 import bytes { Anywhere, Bytes }
 import ./prefixes { Prefix, Prefixes }
 import ./records
 import ./roster { Entry, Roster, Step, Stored }
-
-// What one feature costs to work out, in any unit that the caller likes.
-pub type Cost = Int where it >= 0
 
 // Asks the caller for `item`'s feature at `stage`, which counts from 0. Give it back only to the
 // map that made it. Another map is only sure to refuse it if their ids differ. If the item is
@@ -35,14 +32,6 @@ pub type Verdict<Item: Key + Copy + Owned> = equal_to(Item) | distinct | unreada
 
 // How far a lookup got. `waiting` means that it needs an answer to a request that's already out.
 pub type Progress<Item: Key + Copy + Owned> = needs(Request<Item>) | waiting | done(Verdict<Item>)
-
-// Divides up what it would cost to work out every feature of every item.
-pub data Costs {
-  spent: i128 = 0,       // These features were requested, whether or not they could be read.
-  avoided: i128 = 0,     // These weren't, and their items have been told apart without them.
-  unresolved: i128 = 0,  // These weren't, but their items are unreadable or may still tie.
-  reused: i128 = 0,      // These came from a record, and count in none of the other totals.
-}
 
 // The result depends on features that the map doesn't have yet.
 pub data Unsettled {}
@@ -666,104 +655,6 @@ pub fn CostlyMap.equals_of(self, item: Item) -> List<Item> fails Unsettled {
   @by_arrival(@roster.equal_members(entry).filter(other => other != item))
 }
 
-// Adds up the costs of the items that are stored or have been looked up, each since its last
-// change.
-pub fn CostlyMap.costs(self) -> Costs {
-  claim @adds_up_by_stage(result, @known_items())
-
-  // Nothing is counted twice, or left out.
-  claim result.spent + result.reused + result.avoided + result.unresolved
-    == @known_items().size * @stage_costs.sum()
-
-  proof counts_each_stage_once(self, @known_items())
-
-  // `sums[n]` is the cost of the first n stages.
-  var sums: List<i128> = [0]
-  for stage, cost in @stage_costs {
-    invariant every count, total in sums { total == @stage_costs[..count].sum() }
-
-    sums.push(sums[stage] + cost)
-  }
-
-  var costs = Costs {}
-  for at in 0..@roster.entries.size {
-    invariant @adds_up_by_stage(costs, @known_items()[..at])
-
-    spec before = costs
-    entry = @roster.entries.value_at(at)
-    (reused, requested) = (sums[entry.reused_count], sums[entry.request_count()])
-    spec item = @roster.entries.key_at(at)
-    prove entry.request_count() == @request_count(item)
-      and entry.reused_count == @reused_count(item)
-    proof splits_stage_costs(@stage_costs, @reused_count(item), @request_count(item))
-
-    costs.reused += reused
-    costs.spent += requested - reused
-
-    rest = sums[@stage_costs.size] - requested
-    if @is_resolved_at(at) { costs.avoided += rest } else { costs.unresolved += rest }
-    proof adds_one_more(self, before, costs, at)
-  }
-
-  costs
-}
-
-// Like `costs`, for features whose cost depends on the item, as that of a file's contents does. It
-// calls `cost_of` for every stage of every item.
-pub fn CostlyMap.costs_by(self, cost_of: fn(Item, Size) -> Cost) -> Costs {
-  claim @adds_up(result, @known_items(), cost_of)
-  claim if @charges_by_stage(cost_of) { @adds_up_by_stage(result, @known_items()) } by {
-    adds_up_alike(self, result, cost_of)
-  }
-
-  var costs = Costs {}
-  for at in 0..@roster.entries.size {
-    invariant @adds_up(costs, @known_items()[..at], cost_of)
-
-    item = @roster.entries.key_at(at)
-    entry = @roster.entries.value_at(at)
-    is_resolved = @is_resolved_at(at)
-    prove entry.request_count() == @request_count(item)
-
-    spec before = costs
-    spec reused = @reused_count(item)
-    spec asked = @request_count(item)
-    for stage in 0..@roster.stage_count {
-      invariant costs.reused == before.reused + cost_between(item, 0, min(stage, reused), cost_of)
-      invariant costs.spent == before.spent + cost_between(item, reused, min(stage, asked), cost_of)
-      invariant costs.avoided
-        == before.avoided
-          + (if is_resolved { cost_between(item, asked, stage, cost_of) } else { 0 })
-      invariant costs.unresolved
-        == before.unresolved
-          + (if is_resolved { 0 } else { cost_between(item, asked, stage, cost_of) })
-
-      cost = cost_of(item, stage)
-      if stage < entry.reused_count {
-        costs.reused += cost
-      } else if stage < entry.request_count() {
-        costs.spent += cost
-      } else if is_resolved {
-        costs.avoided += cost
-      } else {
-        costs.unresolved += cost
-      }
-    }
-  }
-
-  costs
-}
-
-// Whether the item at this position in the roster is readable, and needs no more features.
-fn CostlyMap.is_resolved_at(self, at: Size) -> Bool {
-  spec item = @roster.entries.key_at(at)
-  claim result == @is_resolved(item) by { settling_is_indexed(self, item) }
-
-  entry = @roster.entries.value_at(at)
-  proof paths_nest(self, item)
-  entry.status is not :unreadable and @roster.is_settled_for(entry)
-}
-
 fn CostlyMap.stored_where(self, is_wanted: fn(Entry<Value>) -> Bool) -> List<Item> {
   @by_arrival(@roster.entries.filter_map((item, entry) => {
     if entry.stored is not none and is_wanted(entry) { some(item) } else { none }
@@ -914,64 +805,6 @@ pub spec fn CostlyMap.request_count(self, item: Item) -> Int {
 pub spec fn CostlyMap.knows(self, item: Item) -> Bool { @roster.entries.has(item) }
 
 pub spec fn CostlyMap.known_items(self) -> [Item] { @roster.entries.keys() }
-
-// Whether an item needs no more features, and not because it's unreadable.
-pub spec fn CostlyMap.is_resolved(self, item: Item) -> Bool {
-  not @is_set_aside(item) and @is_settled_for(item)
-}
-
-// These are the right totals for these items.
-pub spec fn CostlyMap.adds_up(
-  self,
-  costs: Costs,
-  items: [Item],
-  cost_of: fn(Item, Size) -> Cost,
-) -> Bool {
-  costs.reused == items.sum(item => cost_between(item, 0, @reused_count(item), cost_of))
-    and costs.spent
-      == items.sum(item => cost_between(item, @reused_count(item), @request_count(item), cost_of))
-    and costs.avoided
-      == items.sum(item => if @is_resolved(item) { @cost_left(item, cost_of) } else { 0 })
-    and costs.unresolved
-      == items.sum(item => if @is_resolved(item) { 0 } else { @cost_left(item, cost_of) })
-}
-
-// The same, where each item's feature costs what its stage does.
-pub spec fn CostlyMap.adds_up_by_stage(self, costs: Costs, items: [Item]) -> Bool {
-  costs.reused == items.sum(item => @stage_costs[..@reused_count(item)].sum())
-    and costs.spent
-      == items.sum(item => @stage_costs[@reused_count(item)..@request_count(item)].sum())
-    and costs.avoided == items.sum(item => if @is_resolved(item) {
-      @stage_costs[@request_count(item)..].sum()
-    } else {
-      0
-    })
-    and costs.unresolved == items.sum(item => if @is_resolved(item) {
-      0
-    } else {
-      @stage_costs[@request_count(item)..].sum()
-    })
-}
-
-pub spec fn CostlyMap.charges_by_stage(self, cost_of: fn(Item, Size) -> Cost) -> Bool {
-  every item in @known_items() {
-    every stage, cost in @stage_costs { cost_between(item, stage, stage + 1, cost_of) == cost }
-  }
-}
-
-// The cost of an item's stages that haven't been requested.
-pub spec fn CostlyMap.cost_left(self, item: Item, cost_of: fn(Item, Size) -> Cost) -> Int {
-  cost_between(item, @request_count(item), @stage_costs.size, cost_of)
-}
-
-pub spec fn cost_between<Item: Key + Copy + Owned>(
-  item: Item,
-  first: Int,
-  end: Int,
-  cost_of: fn(Item, Size) -> Cost,
-) -> Int {
-  range_list(first, end).sum(stage => cost_of(item, stage))
-}
 
 pub spec fn CostlyMap.stamp(self, item: Item) -> Text? { (try @roster.entries.get(item)).stamp }
 

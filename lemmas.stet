@@ -247,115 +247,6 @@ proof fn groups_are_indexed<Item: Key + Copy + Owned, Feature: Key + Copy + Owne
   }
 }
 
-proof fn adds_up_alike<Item: Key + Copy + Owned, Feature: Key + Copy + Owned, Value: Owned>(
-  map: CostlyMap<Item, Feature, Value>,
-  costs: Costs,
-  cost_of: fn(Item, Size) -> Cost,
-) {
-  require map.charges_by_stage(cost_of) and map.adds_up(costs, map.known_items(), cost_of)
-  claim map.adds_up_by_stage(costs, map.known_items())
-
-  prove every item in map.known_items() {
-    cost_between(item, 0, map.reused_count(item), cost_of)
-      == map.stage_costs[..map.reused_count(item)].sum()
-  } by {
-    sums_stage_costs(item, 0, map.reused_count(item), map.stage_costs, cost_of)
-  }
-
-  prove every item in map.known_items() {
-    cost_between(item, map.reused_count(item), map.request_count(item), cost_of)
-      == map.stage_costs[map.reused_count(item)..map.request_count(item)].sum()
-  } by {
-    sums_stage_costs(
-      item,
-      map.reused_count(item),
-      map.request_count(item),
-      map.stage_costs,
-      cost_of,
-    )
-  }
-
-  prove every item in map.known_items() {
-    map.cost_left(item, cost_of) == map.stage_costs[map.request_count(item)..].sum()
-  } by {
-    sums_stage_costs(item, map.request_count(item), map.stage_costs.size, map.stage_costs, cost_of)
-  }
-}
-
-proof fn sums_stage_costs<Item: Key + Copy + Owned>(
-  item: Item,
-  first: Int,
-  end: Int,
-  stage_costs: List<Cost>,
-  cost_of: fn(Item, Size) -> Cost,
-) {
-  require 0 <= first <= end <= stage_costs.size
-  require every stage, cost in stage_costs { cost_between(item, stage, stage + 1, cost_of) == cost }
-  claim cost_between(item, first, end, cost_of) == stage_costs[first..end].sum()
-  decreases end
-
-  if first < end {
-    sums_stage_costs(item, first, end - 1, stage_costs, cost_of)
-    prove range_list(first, end) == range_list(first, end - 1) + range_list(end - 1, end)
-    prove cost_between(item, end - 1, end, cost_of) == stage_costs[end - 1]
-    prove cost_between(item, first, end, cost_of)
-      == cost_between(item, first, end - 1, cost_of) + cost_between(item, end - 1, end, cost_of)
-    prove stage_costs[first..end] == stage_costs[first..end - 1] + [stage_costs[end - 1]]
-    prove stage_costs[first..end].sum() == stage_costs[first..end - 1].sum() + stage_costs[end - 1]
-  }
-}
-
-proof fn adds_one_more<Item: Key + Copy + Owned, Feature: Key + Copy + Owned, Value: Owned>(
-  map: CostlyMap<Item, Feature, Value>,
-  before: Costs,
-  after: Costs,
-  at: Int,
-) {
-  require 0 <= at < map.known_items().size and map.adds_up_by_stage(before, map.known_items()[..at])
-
-  spec item = map.known_items()[at]
-  spec rest = map.stage_costs[map.request_count(item)..].sum()
-
-  require after.reused == before.reused + map.stage_costs[..map.reused_count(item)].sum()
-  require after.spent
-    == before.spent + map.stage_costs[map.reused_count(item)..map.request_count(item)].sum()
-  require after.avoided == before.avoided + (if map.is_resolved(item) { rest } else { 0 })
-  require after.unresolved == before.unresolved + (if map.is_resolved(item) { 0 } else { rest })
-
-  claim map.adds_up_by_stage(after, map.known_items()[..at + 1])
-}
-
-proof fn splits_stage_costs(stage_costs: [Cost], reused: Int, asked: Int) {
-  require 0 <= reused <= asked <= stage_costs.size
-  claim stage_costs[..reused].sum() + stage_costs[reused..asked].sum() == stage_costs[..asked].sum()
-  claim stage_costs[..asked].sum() + stage_costs[asked..].sum() == stage_costs.sum()
-}
-
-proof fn counts_each_stage_once<Item: Key + Copy + Owned, Feature: Key + Copy + Owned, Value: Owned>(
-  map: CostlyMap<Item, Feature, Value>,
-  items: [Item],
-) {
-  claim items.sum(item => map.stage_costs[..map.reused_count(item)].sum())
-      + items.sum(item => map.stage_costs[map.reused_count(item)..map.request_count(item)].sum())
-      + items.sum(item => if map.is_resolved(item) {
-        map.stage_costs[map.request_count(item)..].sum()
-      } else {
-        0
-      })
-      + items.sum(item => if map.is_resolved(item) {
-        0
-      } else {
-        map.stage_costs[map.request_count(item)..].sum()
-      })
-    == items.size * map.stage_costs.sum()
-  decreases items.size
-
-  if items.last() is some(last) {
-    counts_each_stage_once(map, items[..items.size - 1])
-    splits_stage_costs(map.stage_costs, map.reused_count(last), map.request_count(last))
-  }
-}
-
 spec fn CostlyMap.keeps_explanations_of(self, earlier: CostlyMap<Item, Feature, Value>) -> Bool {
   every item: Item {
     every other: Item {
