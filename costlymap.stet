@@ -4,10 +4,13 @@
 // An Item is the caller's name for a thing, such as a path. Its key is its features, one for each
 // stage. The map never works a feature out. It hands the caller a Request, and carries on when the
 // answer comes, so the caller can do that work in any way and any order.
+//
+// The calls that take a closure are in readers.stet, those for records in saving.stet, and the cost
+// totals in costs.stet. The terms that the claims use are defined in specs/.
 
 pub module
 
-part readers, saving, costs, lemmas
+part readers, saving, costs, specs/states, specs/changes, specs/lemmas
 
 import bytes { Anywhere, Bytes }
 import ./prefixes { Prefix, Prefixes }
@@ -670,405 +673,4 @@ fn CostlyMap.by_arrival(self, take items: List<Item>) -> List<Item> {
 
 fn CostlyMap.arrival(self, item: Item) -> Size {
   @roster.entries[item].stored?.arrival else panic("only stored items are put in order")
-}
-
-// The claims above are written in terms of these definitions.
-
-pub type Saved<Feature> = records.Saved<Feature>
-
-pub spec fn CostlyMap.stage_count(self) -> Int { @stage_costs.size }
-
-// The features that the caller has given for an item since its last change, in stage order.
-pub spec fn CostlyMap.answers(self, item: Item) -> [Feature] {
-  if @roster.entries.get(item) is some(entry) and entry.path.last() is some(known) {
-    @prefixes.features(known)
-  } else {
-    []
-  }
-}
-
-// Whether an item is stored, and hasn't been set aside.
-pub spec fn CostlyMap.is_member(self, item: Item) -> Bool {
-  @roster.entries.get(item) is some(entry)
-    and entry.stored is not none
-    and entry.status is not :unreadable
-}
-
-// Whether two items have answers for their first stages, and those are the same.
-pub spec fn CostlyMap.tie(self, a: Item, b: Item, stages: Size) -> Bool {
-  stages <= @answers(a).size
-    and stages <= @answers(b).size
-    and @answers(a)[..stages] == @answers(b)[..stages]
-}
-
-// Whether two items have answers for every stage, and those are all the same.
-pub spec fn CostlyMap.agree(self, a: Item, b: Item) -> Bool {
-  @answers(a).size == @stage_costs.size and @answers(a) == @answers(b)
-}
-
-// Whether two items have different answers for some stage.
-pub spec fn CostlyMap.differ(self, a: Item, b: Item) -> Bool {
-  any stage in 0..min(@answers(a).size, @answers(b).size) {
-    @answers(a)[stage] != @answers(b)[stage]
-  }
-}
-
-// Whether `other` is another readable, stored item that's known to equal this one.
-pub spec fn CostlyMap.is_match(self, item: Item, other: Item) -> Bool {
-  other != item and @is_member(other) and @agree(item, other)
-}
-
-pub spec fn CostlyMap.has_match(self, item: Item) -> Bool {
-  any other, _ in @roster.entries { @is_match(item, other) }
-}
-
-// Whether each other readable, stored item is known to equal this one, or known not to.
-pub spec fn CostlyMap.is_settled_for(self, item: Item) -> Bool {
-  every other, _ in @roster.entries {
-    if other != item and @is_member(other) { @agree(item, other) or @differ(item, other) }
-  }
-}
-
-pub spec fn CostlyMap.is_settled(self) -> Bool {
-  every item, _ in @roster.entries {
-    if @is_member(item) { @is_settled_for(item) }
-  }
-}
-
-pub spec fn CostlyMap.is_right(self, verdict: Verdict<Item>, item: Item) -> Bool {
-  match verdict {
-    :equal_to(other) => not @is_set_aside(item) and @is_match(item, other)
-    :distinct => not @is_set_aside(item) and every other, _ in @roster.entries {
-      if other != item and @is_member(other) { @differ(item, other) }
-    }
-    :unreadable => @is_set_aside(item)
-  }
-}
-
-// Whether it takes a's next feature to tell a from b.
-pub spec fn CostlyMap.needs_feature_for(self, a: Item, b: Item) -> Bool {
-  @answers(a).size < @stage_costs.size and @tie(a, b, @answers(a).size)
-}
-
-// Whether it takes the answer to a request that's out to tell an item from a readable, stored one.
-pub spec fn CostlyMap.must_wait_for(self, item: Item) -> Bool {
-  any other, _ in @roster.entries {
-    other != item
-      and @is_member(other)
-      and ((@is_asked(item) and @needs_feature_for(item, other))
-        or (@is_asked(other) and @needs_feature_for(other, item)))
-  }
-}
-
-// The items are all equal, and no other readable, stored item is known to equal them.
-pub spec fn CostlyMap.is_group(self, items: [Item]) -> Bool {
-  items.size >= 2
-    and (every item in items {
-      @is_member(item) and @agree(item, items[0]) and items.count_of(item) == 1
-    })
-    and every other, _ in @roster.entries {
-      if @is_match(items[0], other) { items.has(other) }
-    }
-}
-
-pub spec fn CostlyMap.ties_with_stored(self, item: Item, stages: Size) -> Bool {
-  any other, _ in @roster.entries {
-    other != item and @is_member(other) and @tie(item, other, stages)
-  }
-}
-
-// Whether an item has a stage left, and ties with a stored item on all those before it.
-pub spec fn CostlyMap.needs_feature(self, item: Item) -> Bool {
-  @answers(item).size < @stage_costs.size and @ties_with_stored(item, @answers(item).size)
-}
-
-// Whether an item has a request out.
-pub spec fn CostlyMap.is_asked(self, item: Item) -> Bool {
-  @roster.entries.get(item) is some(entry) and entry.status is :asked(_)
-}
-
-// Each readable, stored item that needs a feature has been asked for it.
-pub spec fn CostlyMap.has_asked_all_it_can(self) -> Bool {
-  every item, _ in @roster.entries {
-    if @is_member(item) and @needs_feature(item) { @is_asked(item) }
-  }
-}
-
-// How many of an item's stages have been requested since its last change, by this map or by one
-// whose answers it reused.
-pub spec fn CostlyMap.request_count(self, item: Item) -> Int {
-  @answers(item).size
-    + (if @roster.entries.get(item) is some(entry) and entry.status is not :idle { 1 } else { 0 })
-}
-
-// Whether an item is stored or has been looked up.
-pub spec fn CostlyMap.knows(self, item: Item) -> Bool { @roster.entries.has(item) }
-
-pub spec fn CostlyMap.known_items(self) -> [Item] { @roster.entries.keys() }
-
-pub spec fn CostlyMap.stamp(self, item: Item) -> Text? { (try @roster.entries.get(item)).stamp }
-
-// What the record that the map started from has for an item, until that comes or is forgotten.
-pub spec fn CostlyMap.saved_for(self, item: Item) -> Saved<Feature>? { @saved.get(item) }
-
-// How many of an item's first answers it took from a record.
-pub spec fn CostlyMap.reused_count(self, item: Item) -> Int {
-  @roster.entries.get(item)?.reused_count else 0
-}
-
-// Whether an item's stamp has changed. If so, it started afresh, and nothing that it had before
-// counts.
-pub spec fn CostlyMap.is_restamped(
-  self,
-  item: Item,
-  earlier: CostlyMap<Item, Feature, Value>,
-) -> Bool {
-  @stamp(item) != earlier.stamp(item)
-}
-
-pub spec fn CostlyMap.keeps_stamps_of(self, earlier: CostlyMap<Item, Feature, Value>) -> Bool {
-  every item: Item { @keeps_stamp_at(item, earlier) }
-}
-
-// The item has the stamp that it had, and has neither taken nor lost any saved answers.
-pub spec fn CostlyMap.keeps_stamp_at(
-  self,
-  item: Item,
-  earlier: CostlyMap<Item, Feature, Value>,
-) -> Bool {
-  not @is_restamped(item, earlier)
-    and @reused_count(item) == earlier.reused_count(item)
-    and identical(@saved_for(item), earlier.saved_for(item))
-}
-
-// The answers that were saved for this very item, if it had this very stamp.
-pub spec fn CostlyMap.saved_answers(self, item: Item, stamp: Str) -> [Feature] {
-  if @saved_for(item) is some(saved) and saved.stamp == stamp { saved.answers } else { [] }
-}
-
-// The item has the stamp that it was given, or else the one that it had. With a new one, it has
-// reused just the answers that were saved under that. It can't do so later, and no other item has.
-pub spec fn CostlyMap.has_noted_stamp(
-  self,
-  item: Item,
-  stamp: Str?,
-  earlier: CostlyMap<Item, Feature, Value>,
-) -> Bool {
-  (if stamp is some(given) and earlier.stamp(item) != given {
-    @stamp(item) == given
-      and @reused_count(item) == earlier.saved_answers(item, given).size
-      and earlier.saved_answers(item, given).is_prefix_of(@answers(item))
-  } else {
-    not @is_restamped(item, earlier) and @reused_count(item) == earlier.reused_count(item)
-  })
-    and @saved_for(item) is none
-    and every other: Item { other == item or @keeps_stamp_at(other, earlier) }
-}
-
-// How many answers an item had to begin with, once any new stamp had been noted.
-pub spec fn CostlyMap.answers_at_start(
-  self,
-  item: Item,
-  earlier: CostlyMap<Item, Feature, Value>,
-) -> Int {
-  if @is_restamped(item, earlier) { @reused_count(item) } else { earlier.answers(item).size }
-}
-
-pub spec fn CostlyMap.requests_at_start(
-  self,
-  item: Item,
-  earlier: CostlyMap<Item, Feature, Value>,
-) -> Int {
-  if @is_restamped(item, earlier) { @reused_count(item) } else { earlier.request_count(item) }
-}
-
-pub spec fn CostlyMap.was_aside_at_start(
-  self,
-  item: Item,
-  earlier: CostlyMap<Item, Feature, Value>,
-) -> Bool {
-  earlier.is_set_aside(item) and not @is_restamped(item, earlier)
-}
-
-// The request is for the first of its item's stages that hadn't been requested, and now that has.
-pub spec fn CostlyMap.has_just_made(
-  self,
-  request: Request<Item>,
-  earlier: CostlyMap<Item, Feature, Value>,
-) -> Bool {
-  @is_pending(request)
-    and @item_of(request) == request.item
-    and earlier.next_ticket <= request.ticket < @next_ticket
-    and @requests_at_start(request.item, earlier) == request.stage
-    and @request_count(request.item) == request.stage + 1
-}
-
-// This is the only request that has been made, if any, and nothing has been answered.
-pub spec fn CostlyMap.has_requested(
-  self,
-  request: Request<Item>?,
-  earlier: CostlyMap<Item, Feature, Value>,
-) -> Bool {
-  every item: Item {
-    (@is_restamped(item, earlier) or @answers(item) == earlier.answers(item))
-      and @answers(item).size == @answers_at_start(item, earlier)
-      and @request_count(item)
-        == @requests_at_start(item, earlier) + Int(request is some(made) and made.item == item)
-  }
-}
-
-// The same, and no value, stamp, mark of unreadability or earlier request has changed.
-spec fn CostlyMap.has_only_made_request(
-  self,
-  request: Request<Item>?,
-  earlier: CostlyMap<Item, Feature, Value>,
-) -> Bool {
-  @has_requested(request, earlier)
-    and @keeps_values_of(earlier)
-    and @keeps_stamps_of(earlier)
-    and @keeps_requests_of(earlier)
-    and @revives_no_request_of(earlier)
-    and every item: Item { @is_set_aside(item) == earlier.is_set_aside(item) }
-}
-
-// Each item that has been asked for more ties with another, on all the stages before its last
-// request. One of the two is stored, and the other item hadn't been set aside.
-pub spec fn CostlyMap.has_only_asked_about_ties(
-  self,
-  earlier: CostlyMap<Item, Feature, Value>,
-) -> Bool {
-  every item: Item {
-    if @request_count(item) > @requests_at_start(item, earlier) {
-      any other: Item {
-        @explains_request(item, other) and not @was_aside_at_start(other, earlier)
-      }
-    }
-  }
-}
-
-pub spec fn CostlyMap.explains_request(self, item: Item, other: Item) -> Bool {
-  other != item
-    and @knows(other)
-    and (@get(item) is not none or @get(other) is not none)
-    and @request_count(item) > 0
-    and @tie(item, other, @request_count(item) - 1)
-}
-
-pub spec fn CostlyMap.sets_aside_no_more_than(
-  self,
-  earlier: CostlyMap<Item, Feature, Value>,
-) -> Bool {
-  every item: Item {
-    if @is_set_aside(item) { @was_aside_at_start(item, earlier) }
-  }
-}
-
-pub spec fn CostlyMap.keeps_aside_all_of(self, earlier: CostlyMap<Item, Feature, Value>) -> Bool {
-  every item: Item {
-    if @was_aside_at_start(item, earlier) { @is_set_aside(item) }
-  }
-}
-
-pub spec fn CostlyMap.keeps_values_of(self, earlier: CostlyMap<Item, Feature, Value>) -> Bool {
-  every item: Item { identical(@get(item), earlier.get(item)) }
-}
-
-pub spec fn CostlyMap.remembers_all_of(self, earlier: CostlyMap<Item, Feature, Value>) -> Bool {
-  every item: Item {
-    @request_count(item) >= @requests_at_start(item, earlier)
-      and (@is_restamped(item, earlier) or earlier.answers(item).is_prefix_of(@answers(item)))
-  }
-}
-
-pub spec fn CostlyMap.revives_no_request_of(
-  self,
-  earlier: CostlyMap<Item, Feature, Value>,
-) -> Bool {
-  @next_ticket >= earlier.next_ticket and every request: Request<Item> {
-    if request.ticket < earlier.next_ticket and @is_pending(request) {
-      earlier.is_pending(request) and @item_of(request) == earlier.item_of(request)
-    }
-  }
-}
-
-// Each request is still pending, unless its item has a new stamp. Then none that was made before
-// is.
-pub spec fn CostlyMap.keeps_requests_of(self, earlier: CostlyMap<Item, Feature, Value>) -> Bool {
-  every request: Request<Item> {
-    if @is_restamped(earlier.item_of(request), earlier) {
-      not (request.ticket < earlier.next_ticket and @is_pending(request))
-    } else {
-      @is_pending(request) or not earlier.is_pending(request)
-    }
-  }
-}
-
-pub spec fn CostlyMap.keeps_requests_besides(
-  self,
-  request: Request<Item>,
-  earlier: CostlyMap<Item, Feature, Value>,
-) -> Bool {
-  every other: Request<Item> {
-    if other.ticket != request.ticket and earlier.is_pending(other) { @is_pending(other) }
-  }
-}
-
-pub spec fn CostlyMap.has_forgotten(self, item: Item) -> Bool {
-  @request_count(item) == 0
-    and @stamp(item) is none
-    and @saved_for(item) is none
-    and every request: Request<Item> { @item_of(request) != item or not @is_pending(request) }
-}
-
-// Every other item has the value, the stamp, the answers and the pending request that it had.
-pub spec fn CostlyMap.differs_only_at(
-  self,
-  item: Item,
-  earlier: CostlyMap<Item, Feature, Value>,
-) -> Bool {
-  @roster.differs_only_at(item, earlier.roster)
-    and every other: Item { other == item or @answers(other) == earlier.answers(other) }
-    and every other: Item {
-      other == item or identical(@saved_for(other), earlier.saved_for(other))
-    }
-    and every ticket: Size {
-      @renamed.get(ticket) == earlier.renamed.get(ticket)
-        or (earlier.renamed.get(ticket) == item and not @renamed.has(ticket))
-    }
-}
-
-pub spec fn name_after<Item: Key + Copy + Owned>(item: Item, from: Item, to: Item) -> Item {
-  if item == from { to } else { item }
-}
-
-// What's now called `item` has just what `was` had: its value, place, stamp, answers, costs and
-// status, or what a record had for it.
-pub spec fn CostlyMap.is_same_item(
-  self,
-  item: Item,
-  was: Item,
-  earlier: CostlyMap<Item, Feature, Value>,
-) -> Bool {
-  identical(@roster.entries.get(item), earlier.roster.entries.get(was))
-    and @answers(item) == earlier.answers(was)
-    and identical(@saved_for(item), earlier.saved_for(was))
-}
-
-// The replaced item's request is withdrawn, and each of the others is still pending for the same
-// item. No other is, unless it's the renamed item's own request under another name.
-pub spec fn CostlyMap.has_moved_requests(
-  self,
-  from: Item,
-  to: Item,
-  earlier: CostlyMap<Item, Feature, Value>,
-) -> Bool {
-  @next_ticket == earlier.next_ticket and every request: Request<Item> {
-    if not earlier.is_pending(request) {
-      not @is_pending(request) or earlier.is_pending(Request { ..request, item: from })
-    } else if earlier.item_of(request) == to {
-      not @is_pending(request)
-    } else {
-      @is_pending(request) and @item_of(request) == name_after(earlier.item_of(request), from, to)
-    }
-  }
 }

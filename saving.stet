@@ -5,6 +5,9 @@ part of costlymap
 // Why `from_record` failed. The first two cases hold what the record has.
 pub type Refusal = records.Refusal
 
+// What a record keeps of one item.
+pub type Saved<Feature> = records.Saved<Feature>
+
 // Returns a record of each stamped item's stamp and answers, under a label that names the ladder.
 // It also carries forward the saved items that never came, unless `keep_unseen` is false.
 pub fn CostlyMap.save<Item: Bytes<Anywhere>, Feature: Bytes<Anywhere>, Value>(
