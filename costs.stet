@@ -21,8 +21,6 @@ pub fn CostlyMap.costs(self) -> Costs {
   claim result.spent + result.reused + result.avoided + result.unresolved
     == @known_items().size * @stage_costs.sum()
 
-  proof counts_each_stage_once(self, @known_items())
-
   // `sums[n]` is the cost of the first n stages.
   var sums: List<i128> = [0]
   for stage, cost in @stage_costs {
@@ -34,21 +32,21 @@ pub fn CostlyMap.costs(self) -> Costs {
   var costs = Costs {}
   for at in 0..@roster.entries.size {
     invariant @adds_up_by_stage(costs, @known_items()[..at])
+    invariant costs.spent + costs.reused + costs.avoided + costs.unresolved
+      == at * @stage_costs.sum()
 
-    spec before = costs
     entry = @roster.entries.value_at(at)
     (reused, requested) = (sums[entry.reused_count], sums[entry.request_count()])
     spec item = @roster.entries.key_at(at)
     prove entry.request_count() == @request_count(item)
       and entry.reused_count == @reused_count(item)
-    proof splits_stage_costs(@stage_costs, @reused_count(item), @request_count(item))
+    proof running_sums_suffice(self, item, (_, stage) => @stage_cost(stage))
 
     costs.reused += reused
     costs.spent += requested - reused
 
     rest = sums[@stage_costs.size] - requested
     if @is_resolved_at(at) { costs.avoided += rest } else { costs.unresolved += rest }
-    proof adds_one_more(self, before, costs, at)
   }
 
   costs
@@ -58,8 +56,10 @@ pub fn CostlyMap.costs(self) -> Costs {
 // calls `cost_of` for every stage of every item.
 pub fn CostlyMap.costs_by(self, cost_of: fn(Item, Size) -> Cost) -> Costs {
   claim @adds_up(result, @known_items(), cost_of)
+
+  // Given the stages' own costs, it agrees with `costs`, though the two share no loop.
   claim if @charges_by_stage(cost_of) { @adds_up_by_stage(result, @known_items()) } by {
-    adds_up_alike(self, result, cost_of)
+    adds_up_alike(self, result, cost_of, (_, stage) => @stage_cost(stage))
   }
 
   var costs = Costs {}
@@ -117,7 +117,7 @@ pub spec fn CostlyMap.is_resolved(self, item: Item) -> Bool {
   not @is_set_aside(item) and @is_settled_for(item)
 }
 
-// These are the right totals for these items.
+// The rule for the totals: whether these are the right ones for these items.
 pub spec fn CostlyMap.adds_up(
   self,
   costs: Costs,
@@ -133,23 +133,14 @@ pub spec fn CostlyMap.adds_up(
       == items.sum(item => if @is_resolved(item) { 0 } else { @cost_left(item, cost_of) })
 }
 
-// The same, where each item's feature costs what its stage does.
+// The same rule, where each item's feature costs what its stage does.
 pub spec fn CostlyMap.adds_up_by_stage(self, costs: Costs, items: [Item]) -> Bool {
-  costs.reused == items.sum(item => @stage_costs[..@reused_count(item)].sum())
-    and costs.spent
-      == items.sum(item => @stage_costs[@reused_count(item)..@request_count(item)].sum())
-    and costs.avoided == items.sum(item => if @is_resolved(item) {
-      @stage_costs[@request_count(item)..].sum()
-    } else {
-      0
-    })
-    and costs.unresolved == items.sum(item => if @is_resolved(item) {
-      0
-    } else {
-      @stage_costs[@request_count(item)..].sum()
-    })
+  @adds_up(costs, items, (_, stage) => @stage_cost(stage))
 }
 
+pub spec fn CostlyMap.stage_cost(self, stage: Size) -> Cost { @stage_costs.get(stage) else 0 }
+
+// Whether a closure gives each stage's own cost, for every item.
 pub spec fn CostlyMap.charges_by_stage(self, cost_of: fn(Item, Size) -> Cost) -> Bool {
   every item in @known_items() {
     every stage, cost in @stage_costs { cost_between(item, stage, stage + 1, cost_of) == cost }
@@ -161,6 +152,7 @@ pub spec fn CostlyMap.cost_left(self, item: Item, cost_of: fn(Item, Size) -> Cos
   cost_between(item, @request_count(item), @stage_costs.size, cost_of)
 }
 
+// The cost of an item's stages from `first` up to `end`, without that one.
 pub spec fn cost_between<Item: Key + Copy + Owned>(
   item: Item,
   first: Int,
@@ -170,41 +162,52 @@ pub spec fn cost_between<Item: Key + Copy + Owned>(
   range_list(first, end).sum(stage => cost_of(item, stage))
 }
 
+// Two closures that both charge by stage give the same totals.
 proof fn adds_up_alike<Item: Key + Copy + Owned, Feature: Key + Copy + Owned, Value: Owned>(
   map: CostlyMap<Item, Feature, Value>,
   costs: Costs,
-  cost_of: fn(Item, Size) -> Cost,
+  a: fn(Item, Size) -> Cost,
+  b: fn(Item, Size) -> Cost,
 ) {
-  require map.charges_by_stage(cost_of) and map.adds_up(costs, map.known_items(), cost_of)
-  claim map.adds_up_by_stage(costs, map.known_items())
+  require map.charges_by_stage(a) and map.charges_by_stage(b)
+  require map.adds_up(costs, map.known_items(), a)
+  claim map.adds_up(costs, map.known_items(), b)
 
   prove every item in map.known_items() {
-    cost_between(item, 0, map.reused_count(item), cost_of)
-      == map.stage_costs[..map.reused_count(item)].sum()
+    (reused, asked) = (map.reused_count(item), map.request_count(item))
+    cost_between(item, 0, reused, a) == cost_between(item, 0, reused, b)
+      and cost_between(item, reused, asked, a) == cost_between(item, reused, asked, b)
+      and map.cost_left(item, a) == map.cost_left(item, b)
   } by {
-    sums_stage_costs(item, 0, map.reused_count(item), map.stage_costs, cost_of)
-  }
-
-  prove every item in map.known_items() {
-    cost_between(item, map.reused_count(item), map.request_count(item), cost_of)
-      == map.stage_costs[map.reused_count(item)..map.request_count(item)].sum()
-  } by {
-    sums_stage_costs(
-      item,
-      map.reused_count(item),
-      map.request_count(item),
-      map.stage_costs,
-      cost_of,
-    )
-  }
-
-  prove every item in map.known_items() {
-    map.cost_left(item, cost_of) == map.stage_costs[map.request_count(item)..].sum()
-  } by {
-    sums_stage_costs(item, map.request_count(item), map.stage_costs.size, map.stage_costs, cost_of)
+    running_sums_suffice(map, item, a)
+    running_sums_suffice(map, item, b)
   }
 }
 
+// The rule adds an item's stages up one by one. If they're charged by stage, `costs` gets the same
+// amounts from running sums of the ladder.
+proof fn running_sums_suffice<Item: Key + Copy + Owned, Feature: Key + Copy + Owned, Value: Owned>(
+  map: CostlyMap<Item, Feature, Value>,
+  item: Item,
+  cost_of: fn(Item, Size) -> Cost,
+) {
+  spec (reused, asked) = (map.reused_count(item), map.request_count(item))
+
+  require every stage, cost in map.stage_costs {
+    cost_between(item, stage, stage + 1, cost_of) == cost
+  }
+
+  claim cost_between(item, 0, reused, cost_of) == map.stage_costs[..reused].sum()
+  claim cost_between(item, reused, asked, cost_of)
+    == map.stage_costs[..asked].sum() - map.stage_costs[..reused].sum()
+  claim map.cost_left(item, cost_of) == map.stage_costs.sum() - map.stage_costs[..asked].sum()
+
+  sums_stage_costs(item, 0, reused, map.stage_costs, cost_of)
+  sums_stage_costs(item, reused, asked, map.stage_costs, cost_of)
+  sums_stage_costs(item, asked, map.stage_costs.size, map.stage_costs, cost_of)
+}
+
+// The same for any run of stages, by induction.
 proof fn sums_stage_costs<Item: Key + Copy + Owned>(
   item: Item,
   first: Int,
@@ -225,56 +228,5 @@ proof fn sums_stage_costs<Item: Key + Copy + Owned>(
       == cost_between(item, first, end - 1, cost_of) + cost_between(item, end - 1, end, cost_of)
     prove stage_costs[first..end] == stage_costs[first..end - 1] + [stage_costs[end - 1]]
     prove stage_costs[first..end].sum() == stage_costs[first..end - 1].sum() + stage_costs[end - 1]
-  }
-}
-
-proof fn adds_one_more<Item: Key + Copy + Owned, Feature: Key + Copy + Owned, Value: Owned>(
-  map: CostlyMap<Item, Feature, Value>,
-  before: Costs,
-  after: Costs,
-  at: Int,
-) {
-  require 0 <= at < map.known_items().size and map.adds_up_by_stage(before, map.known_items()[..at])
-
-  spec item = map.known_items()[at]
-  spec rest = map.stage_costs[map.request_count(item)..].sum()
-
-  require after.reused == before.reused + map.stage_costs[..map.reused_count(item)].sum()
-  require after.spent
-    == before.spent + map.stage_costs[map.reused_count(item)..map.request_count(item)].sum()
-  require after.avoided == before.avoided + (if map.is_resolved(item) { rest } else { 0 })
-  require after.unresolved == before.unresolved + (if map.is_resolved(item) { 0 } else { rest })
-
-  claim map.adds_up_by_stage(after, map.known_items()[..at + 1])
-}
-
-proof fn splits_stage_costs(stage_costs: [Cost], reused: Int, asked: Int) {
-  require 0 <= reused <= asked <= stage_costs.size
-  claim stage_costs[..reused].sum() + stage_costs[reused..asked].sum() == stage_costs[..asked].sum()
-  claim stage_costs[..asked].sum() + stage_costs[asked..].sum() == stage_costs.sum()
-}
-
-proof fn counts_each_stage_once<Item: Key + Copy + Owned, Feature: Key + Copy + Owned, Value: Owned>(
-  map: CostlyMap<Item, Feature, Value>,
-  items: [Item],
-) {
-  claim items.sum(item => map.stage_costs[..map.reused_count(item)].sum())
-      + items.sum(item => map.stage_costs[map.reused_count(item)..map.request_count(item)].sum())
-      + items.sum(item => if map.is_resolved(item) {
-        map.stage_costs[map.request_count(item)..].sum()
-      } else {
-        0
-      })
-      + items.sum(item => if map.is_resolved(item) {
-        0
-      } else {
-        map.stage_costs[map.request_count(item)..].sum()
-      })
-    == items.size * map.stage_costs.sum()
-  decreases items.size
-
-  if items.last() is some(last) {
-    counts_each_stage_once(map, items[..items.size - 1])
-    splits_stage_costs(map.stage_costs, map.reused_count(last), map.request_count(last))
   }
 }
