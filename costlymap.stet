@@ -351,26 +351,10 @@ pub fn CostlyMap.next_request(edit self) -> Request<Item>? {
 // The item's answers are remembered even if it isn't stored, so inserting it later asks for none of
 // them again. Until then, other items aren't compared with it. The `stamp` is as for `insert`.
 pub fn CostlyMap.lookup(edit self, item: Item, stamp: Str? = none) -> Progress<Item> {
-  claim @has_noted_stamp(item, stamp, old self)
-  claim if result is :done(verdict) { @is_right(verdict, item) }
-  claim if result is :waiting { @must_wait_for(item) }
-
-  // Nothing is requested or waited for on behalf of an unreadable item, or once an equal is known.
-  claim if @is_set_aside(item) or @has_match(item) { result is :done(_) }
-
-  claim @has_requested(if result is :needs(request) { some(request) } else { none }, old self)
+  claim @has_noted_stamp(item, stamp, old self) and @has_taken_step(result, item, old self)
   claim every other: Item { @knows(other) == (other == item or (old self).knows(other)) }
-  claim if result is :needs(request) { @has_just_made(request, old self) }
   claim if result is :needs(_) and (old self).knows(item) and not @is_restamped(item, old self) {
     @roster.unasked_count() < (old @roster).unasked_count()
-  }
-
-  claim if result is :needs(request) {
-    if request.item == item {
-      @ties_with_stored(item, request.stage)
-    } else {
-      @is_member(request.item) and @tie(item, request.item, request.stage)
-    }
   }
 
   @note_stamp(item, stamp)
@@ -380,7 +364,7 @@ pub fn CostlyMap.lookup(edit self, item: Item, stamp: Str? = none) -> Progress<I
   prove @keeps_aside_all_of(old self) and @sets_aside_no_more_than(old self)
 
   progress = @take_step(item)
-  prove @has_requested(if progress is :needs(request) { some(request) } else { none }, old self)
+  prove @has_requested(request_in(progress), old self)
   prove @sets_aside_no_more_than(old self) and @keeps_aside_all_of(old self)
   prove if progress is :needs(request) {
     any other, _ in @roster.entries {
@@ -407,23 +391,10 @@ fn CostlyMap.get_to_know(edit self, item: Item) {
 // The rest of `lookup`, for an item that has its entry. The roster decides, and this acts on that.
 fn CostlyMap.take_step(edit self, item: Item) -> Progress<Item> {
   proved require @knows(item)
-  claim if result is :done(verdict) { @is_right(verdict, item) }
-  claim if result is :waiting { @must_wait_for(item) }
-  claim if @is_set_aside(item) or @has_match(item) { result is :done(_) }
-  claim @has_only_made_request(
-    if result is :needs(request) { some(request) } else { none },
-    old self,
-  )
+  claim @has_taken_step(result, item, old self)
+  claim @has_only_made_request(request_in(result), old self)
   claim every each: Item { @knows(each) == (old self).knows(each) }
-  claim if result is :needs(request) {
-    @has_just_made(request, old self)
-      and @roster.unasked_count() < (old @roster).unasked_count()
-      and if request.item == item {
-        @ties_with_stored(item, request.stage)
-      } else {
-        @is_member(request.item) and @tie(item, request.item, request.stage)
-      }
-  }
+  claim if result is :needs(_) { @roster.unasked_count() < (old @roster).unasked_count() }
 
   if @is_set_aside(item) { return :done(:unreadable) }
   proof paths_nest(self, item)
@@ -499,50 +470,41 @@ pub fn CostlyMap.answer(
 ) -> ignorable Bool {
   spec asked = (old self).item_of(request)
 
-  claim result == (old self).is_pending(request) and not @is_pending(request)
-  claim if request.map_id != @id { not result }
-  claim @roster.unasked_count() == (old @roster).unasked_count()
-  claim @request_count(asked) == (old self).request_count(asked)
-  claim @keeps_requests_besides(request, old self)
+  claim result == (old self).is_pending(request) and @has_closed(request, old self)
   claim if result {
     @answers(asked) == (old self).answers(asked) + [old feature]
       and @answers(asked).size == request.stage + 1
-      and @differs_only_at(asked, old self)
-  } else {
-    identical(self, old self)
   }
 
-  if not @is_pending(request) { return false }
-  new_name = @renamed.swap_remove(request.ticket)
-  item = new_name else request.item
-  known = @prefixes.extend(@roster.entries[item].known(), feature)
-  @roster.note_answer(item, known)
-  true
+  @close(request, some(feature))
 }
 
 // Says that the requested feature can't be read. The item keeps its value, but is left out of all
 // comparisons until it's marked changed. Returns false, and changes nothing, if the request is no
 // longer pending.
 pub fn CostlyMap.set_aside(edit self, request: Request<Item>) -> ignorable Bool {
-  spec asked = (old self).item_of(request)
+  claim result == (old self).is_pending(request) and @has_closed(request, old self)
+  claim if result { @is_set_aside((old self).item_of(request)) }
 
-  claim result == (old self).is_pending(request) and not @is_pending(request)
-  claim if request.map_id != @id { not result }
-  claim @roster.unasked_count() == (old @roster).unasked_count()
-  claim @request_count(asked) == (old self).request_count(asked)
-  claim @keeps_requests_besides(request, old self)
-  claim if result {
-    @is_set_aside(asked) and @differs_only_at(asked, old self)
-  } else {
-    identical(self, old self)
-  }
+  @close(request, none)
+}
 
+// Ends a pending request with its feature, or with none if that can't be read. It's inline so that
+// each caller, and its proof, has just the branch that it takes.
+inline fn CostlyMap.close(edit self, request: Request<Item>, take found: Feature?) -> Bool {
   if not @is_pending(request) { return false }
   new_name = @renamed.swap_remove(request.ticket)
   item = new_name else request.item
-  var entry = @roster.remove(item) else panic("a pending request has an entry")
-  entry.status = :unreadable
-  @roster.add(item, entry)
+
+  if take found is some(feature) {
+    known = @prefixes.extend(@roster.entries[item].known(), feature)
+    @roster.note_answer(item, known)
+  } else {
+    var entry = @roster.remove(item) else panic("a pending request has an entry")
+    entry.status = :unreadable
+    @roster.add(item, entry)
+  }
+
   true
 }
 

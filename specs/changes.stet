@@ -72,7 +72,7 @@ pub spec fn CostlyMap.was_aside_at_start(
   earlier.is_set_aside(item) and not @is_restamped(item, earlier)
 }
 
-// The requests that a call makes.
+// The requests that a call makes or closes.
 
 // The request is for the first of its item's stages that hadn't been requested, and now that has.
 pub spec fn CostlyMap.has_just_made(
@@ -128,6 +128,47 @@ pub spec fn CostlyMap.has_only_asked_about_ties(
       }
     }
   }
+}
+
+// A lookup of the item has rightly got this far, and has made no other request.
+pub spec fn CostlyMap.has_taken_step(
+  self,
+  progress: Progress<Item>,
+  item: Item,
+  earlier: CostlyMap<Item, Feature, Value>,
+) -> Bool {
+  // Nothing is requested or waited for on behalf of an unreadable item, or once an equal is known.
+  may_go_on = not @is_set_aside(item) and not @has_match(item)
+
+  @has_requested(request_in(progress), earlier) and match progress {
+    :done(verdict) => @is_right(verdict, item)
+    :waiting => may_go_on and @must_wait_for(item)
+    :needs(request) =>
+      may_go_on and @has_just_made(request, earlier) and @helps_lookup(request, item)
+  }
+}
+
+pub spec fn request_in<Item: Key + Copy + Owned>(progress: Progress<Item>) -> Request<Item>? {
+  if progress is :needs(request) { request } else { none }
+}
+
+// The request is no longer pending, and no other has been made or closed. Only its item has
+// changed, and nothing has if it wasn't pending, as another map's never is.
+pub spec fn CostlyMap.has_closed(
+  self,
+  request: Request<Item>,
+  earlier: CostlyMap<Item, Feature, Value>,
+) -> Bool {
+  asked = earlier.item_of(request)
+  not @is_pending(request)
+    and @keeps_requests_besides(request, earlier)
+    and @request_count(asked) == earlier.request_count(asked)
+    and @roster.unasked_count() == earlier.roster.unasked_count()
+    and if earlier.is_pending(request) {
+      request.map_id == @id and @differs_only_at(asked, earlier)
+    } else {
+      identical(self, earlier)
+    }
 }
 
 // What a call leaves alone.

@@ -140,6 +140,15 @@ pub spec fn CostlyMap.explains_request(self, item: Item, other: Item) -> Bool {
     and @tie(item, other, @request_count(item) - 1)
 }
 
+// Whether a request may break a tie between the item that's looked up and a readable, stored one.
+pub spec fn CostlyMap.helps_lookup(self, request: Request<Item>, item: Item) -> Bool {
+  if request.item == item {
+    @ties_with_stored(item, request.stage)
+  } else {
+    @is_member(request.item) and @tie(item, request.item, request.stage)
+  }
+}
+
 // Whether it takes a's next feature to tell a from b.
 pub spec fn CostlyMap.needs_feature_for(self, a: Item, b: Item) -> Bool {
   @answers(a).size < @stage_costs.size and @tie(a, b, @answers(a).size)
