@@ -17,10 +17,7 @@ pub fn CostlyMap.settle<Item, Feature, Value, E>(
 
   loop {
     decreases @roster.unasked_count()
-    invariant @has_only_read(read_feature, old self) and @has_same_requests_out(old self)
-    invariant @remembers_all_of(old self) and @keeps_aside_all_of(old self)
-    invariant @keeps_requests_of(old self) and @revives_no_request_of(old self)
-    invariant @has_only_asked_about_ties(old self) and @keeps_stamps_of(old self)
+    invariant @has_only_broken_ties(read_feature, old self)
 
     spec before = self
     request = @next_request() else break
@@ -41,12 +38,7 @@ pub fn CostlyMap.lookup_with<Item, Feature, Value, E>(
 ) -> Verdict<Item> fails E | Unsettled {
   claim @has_noted_stamp(item, stamp, old self)
   claim @has_only_read(read_feature, old self) and @has_same_requests_out(old self)
-  claim if succeeds {
-    @is_right(result, item)
-  } else {
-    @must_wait_for(item) or not @sets_aside_no_more_than(old self)
-  }
-
+  claim @is_right_ending(if succeeds { some(result) } else { none }, item, old self)
   claim terminates
 
   @note_stamp(item, stamp)
@@ -59,25 +51,13 @@ fn CostlyMap.finish_lookup<Item, Feature, Value, E>(
   read_feature: fn(Item, Size) -> Feature? fails E,
 ) -> Verdict<Item> fails E | Unsettled {
   proved require @saved_for(item) is none
-  claim @has_only_read(read_feature, old self) and @has_same_requests_out(old self)
-  claim @remembers_all_of(old self) and @keeps_aside_all_of(old self)
-  claim @keeps_requests_of(old self) and @revives_no_request_of(old self)
-  claim @has_only_asked_about_ties(old self) and @keeps_stamps_of(old self)
-  claim @keeps_values_of(old self)
-  claim if succeeds {
-    @is_right(result, item)
-  } else {
-    @must_wait_for(item) or not @sets_aside_no_more_than(old self)
-  }
-
+  claim @has_only_broken_ties(read_feature, old self) and @keeps_values_of(old self)
+  claim @is_right_ending(if succeeds { some(result) } else { none }, item, old self)
   claim terminates
 
   loop {
     decreases (Int(not @knows(item)), @roster.unasked_count())
-    invariant @has_only_read(read_feature, old self) and @has_same_requests_out(old self)
-    invariant @remembers_all_of(old self) and @keeps_aside_all_of(old self)
-    invariant @keeps_requests_of(old self) and @revives_no_request_of(old self)
-    invariant @has_only_asked_about_ties(old self) and @keeps_stamps_of(old self)
+    invariant @has_only_broken_ties(read_feature, old self)
 
     spec before = self
     progress = @lookup(item)
@@ -108,12 +88,7 @@ pub fn CostlyMap.insert_with<Item, Feature, Value, E>(
   }
 
   claim @has_only_read(read_feature, old self) and @has_same_requests_out(old self)
-  claim if succeeds {
-    @is_right(result, item)
-  } else {
-    @must_wait_for(item) or not @sets_aside_no_more_than(old self)
-  }
-
+  claim @is_right_ending(if succeeds { some(result) } else { none }, item, old self)
   claim terminates
 
   _ = @insert(item, value, stamp)
@@ -175,6 +150,38 @@ pub spec fn CostlyMap.has_only_read<Item, Feature, Value, E>(
         not (read_feature(item, @answers(item).size) returns some(_))
       }
     }
+}
+
+// Every new request had a tie to break, and has had the closure's reply. No earlier answer,
+// request, stamp or mark of unreadability has been touched.
+spec fn CostlyMap.has_only_broken_ties<Item, Feature, Value, E>(
+  self,
+  read_feature: fn(Item, Size) -> Feature? fails E,
+  earlier: CostlyMap<Item, Feature, Value>,
+) -> Bool {
+  @has_only_asked_about_ties(earlier)
+    and @has_only_read(read_feature, earlier)
+    and @has_same_requests_out(earlier)
+    and @remembers_all_of(earlier)
+    and @keeps_requests_of(earlier)
+    and @revives_no_request_of(earlier)
+    and @keeps_stamps_of(earlier)
+    and @keeps_aside_all_of(earlier)
+}
+
+// The lookup has returned the right verdict. If it has failed, and so has none, then it needs the
+// answer to a request that's out, or has set an item aside.
+pub spec fn CostlyMap.is_right_ending(
+  self,
+  verdict: Verdict<Item>?,
+  item: Item,
+  earlier: CostlyMap<Item, Feature, Value>,
+) -> Bool {
+  if verdict is some(found) {
+    @is_right(found, item)
+  } else {
+    @must_wait_for(item) or not @sets_aside_no_more_than(earlier)
+  }
 }
 
 pub spec fn CostlyMap.has_request_out(self) -> Bool {
