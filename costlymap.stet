@@ -476,7 +476,10 @@ pub fn CostlyMap.answer(
       and @answers(asked).size == request.stage + 1
   }
 
-  @close(request, some(feature))
+  was_pending = @close(request, some(feature))
+  prove @keeps_requests_besides(request, old self)
+  prove if was_pending { @differs_only_at(asked, old self) }
+  was_pending
 }
 
 // Says that the requested feature can't be read. The item keeps its value, but is left out of all
@@ -489,15 +492,20 @@ pub fn CostlyMap.set_aside(edit self, request: Request<Item>) -> ignorable Bool 
   @close(request, none)
 }
 
-// Ends a pending request with its feature, or with none if that can't be read. It's inline so that
-// each caller, and its proof, has just the branch that it takes.
-inline fn CostlyMap.close(edit self, request: Request<Item>, take found: Feature?) -> Bool {
+// Ends a pending request with its feature, or with none if that can't be read.
+fn CostlyMap.close(edit self, request: Request<Item>, take found: Feature?) -> Bool {
   if not @is_pending(request) { return false }
   new_name = @renamed.swap_remove(request.ticket)
   item = new_name else request.item
 
   if take found is some(feature) {
+    spec path = @roster.entries[item].path
     known = @prefixes.extend(@roster.entries[item].known(), feature)
+    prove every _, entry in @roster.entries { @prefixes.is_path(entry.path) }
+    prove every prefix in path {
+      @prefixes.features(prefix).is_prefix_of(@prefixes.features(known))
+    }
+
     @roster.note_answer(item, known)
   } else {
     var entry = @roster.remove(item) else panic("a pending request has an entry")

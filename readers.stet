@@ -17,7 +17,7 @@ pub fn CostlyMap.settle<Item, Feature, Value, E>(
 
   loop {
     decreases @roster.unasked_count()
-    invariant @has_only_broken_ties(read_feature, old self)
+    invariant @has_only_read(read_feature, old self) and @has_only_broken_ties(old self)
 
     spec before = self
     request = @next_request() else break
@@ -51,13 +51,14 @@ fn CostlyMap.finish_lookup<Item, Feature, Value, E>(
   read_feature: fn(Item, Size) -> Feature? fails E,
 ) -> Verdict<Item> fails E | Unsettled {
   proved require @saved_for(item) is none
-  claim @has_only_broken_ties(read_feature, old self) and @keeps_values_of(old self)
+  claim @has_only_read(read_feature, old self) and @has_only_broken_ties(old self)
+  claim @keeps_values_of(old self)
   claim @is_right_ending(if succeeds { some(result) } else { none }, item, old self)
   claim terminates
 
   loop {
     decreases (Int(not @knows(item)), @roster.unasked_count())
-    invariant @has_only_broken_ties(read_feature, old self)
+    invariant @has_only_read(read_feature, old self) and @has_only_broken_ties(old self)
 
     spec before = self
     progress = @lookup(item)
@@ -152,21 +153,16 @@ pub spec fn CostlyMap.has_only_read<Item, Feature, Value, E>(
     }
 }
 
-// Every new request had a tie to break, and has had the closure's reply. No earlier answer,
-// request, stamp or mark of unreadability has been touched.
-spec fn CostlyMap.has_only_broken_ties<Item, Feature, Value, E>(
-  self,
-  read_feature: fn(Item, Size) -> Feature? fails E,
-  earlier: CostlyMap<Item, Feature, Value>,
-) -> Bool {
-  @has_only_asked_about_ties(earlier)
-    and @has_only_read(read_feature, earlier)
-    and @has_same_requests_out(earlier)
+// Every new request had a tie to break, and is no longer out. No earlier answer, request, stamp or
+// mark of unreadability has been touched.
+spec fn CostlyMap.has_only_broken_ties(self, earlier: CostlyMap<Item, Feature, Value>) -> Bool {
+  @has_same_requests_out(earlier)
     and @remembers_all_of(earlier)
+    and @keeps_aside_all_of(earlier)
     and @keeps_requests_of(earlier)
     and @revives_no_request_of(earlier)
+    and @has_only_asked_about_ties(earlier)
     and @keeps_stamps_of(earlier)
-    and @keeps_aside_all_of(earlier)
 }
 
 // The lookup has returned the right verdict. If it has failed, and so has none, then it needs the
