@@ -1,42 +1,8 @@
-// The cases of the ticket "Rename an item without reading it again".
-import costlymap { CostlyMap, Costs }
-
-// An item is a letter, and its key is three more.
-type Letters = CostlyMap<Text, u8, Int>
-type Keys = Map<Text, Text>
-
-const costs: List<costlymap.Cost> = [1, 10, 100]
-const first_costs = Costs { spent: 234, avoided: 210 }
-
-// The key of e is that of a, since that's what these tests rename to it.
-const first_keys =
-  Keys.of_pairs([("a", "5xp"), ("b", "5xp"), ("c", "5yq"), ("d", "7zr"), ("e", "5xp")])
-
-// Inserts the items with the values 1, 2 and so on.
-fn insert_each(edit map: Letters, items: Str) {
-  for at, item in items.words().list() { map.insert(item, at + 1, stamp: "1") }
+// Tests of giving an item another name.
+import costlymap { Costs }
+import ./letters {
+  Letters, costs, first_costs, first_keys, first_map, insert_each, restart, settle,
 }
-
-// Settles the map, and returns its requests in alphabetical order, as in "a0 a1 b0".
-fn settle(edit map: Letters, keys: Keys = first_keys) -> ignorable Text {
-  var asked = List<Text>()
-  map.settle((item, stage) => {
-    asked.push("{item}{stage}")
-    keys[item][stage]
-  })
-
-  asked.sorted().join(" ")
-}
-
-fn first_map() -> Letters {
-  var map = Letters.new(costs)
-  insert_each(edit map, "a b c d")
-  settle(edit map)
-  expect map.costs() == first_costs
-  map
-}
-
-fn restart(map: Letters) -> Letters { Letters.from_record(costs, "v1", map.save("v1")) }
 
 test "a renamed item keeps its place, its value, its answers and its costs" {
   var map = first_map()

@@ -1,41 +1,10 @@
-// The cases of the ticket "Keep answers from one run to the next".
+// Tests of saving a map as a record, and of starting another from that.
 import costlymap { CostlyMap, Costs, Request }
-
-// An item is a letter, and its key is three more.
-type Letters = CostlyMap<Text, u8, ()>
-type Keys = Map<Text, Text>
-
-const costs: List<costlymap.Cost> = [1, 10, 100]
-
-const first_keys =
-  Keys.of_pairs([("a", "5xp"), ("b", "5xp"), ("c", "5yq"), ("d", "7zr"), ("e", "5yq")])
-
-fn insert_each(edit map: Letters, items: Str) {
-  for item in items.words() { map.insert(item, (), stamp: "1") }
-}
-
-fn read_noting(edit asked: List<Text>, item: Str, stage: Size, keys: Keys = first_keys) -> u8? {
-  asked.push("{item}{stage}")
-  keys[item][stage]
-}
-
-// Settles the map, and returns its requests in alphabetical order, as in "a0 a1 b0".
-fn settle(edit map: Letters, keys: Keys = first_keys) -> ignorable Text {
-  var asked = List<Text>()
-  map.settle((item, stage) => read_noting(edit asked, item, stage, keys))
-  asked.sorted().join(" ")
-}
-
-fn first_map() -> Letters {
-  var map = Letters.new(costs)
-  insert_each(edit map, "a b c d")
-  expect settle(edit map) == "a0 a1 a2 b0 b1 b2 c0 c1 d0"
-  expect map.costs() == Costs { spent: 234, avoided: 210 }
-  map
+import ./letters {
+  Letters, costs, first_keys, first_map, insert_each, read_noting, restart, settle, start_from,
 }
 
 fn first_record() -> List<u8> { first_map().save("v1") }
-fn start_from(record: [u8]) -> Letters { Letters.from_record(costs, "v1", record) }
 
 test "items that come with their saved stamps aren't asked again, until they change" {
   var map = start_from(first_record())
@@ -45,7 +14,7 @@ test "items that come with their saved stamps aren't asked again, until they cha
   expect settle(edit map) == "" and map.groups() == [["b", "a"]]
   expect map.costs() == Costs { reused: 234, avoided: 210 }
 
-  map.insert("b", (), stamp: "2")
+  map.insert("b", 0, stamp: "2")
   expect settle(edit map) == "b0 b1 b2"
   expect map.costs() == Costs { spent: 111, reused: 123, avoided: 210 }
 }
@@ -54,7 +23,7 @@ test "an item that comes with another stamp is compared afresh" {
   var map = start_from(first_record()), keys = copy first_keys
   keys["b"] = "5yq"
   for item in "a b c d".words() {
-    map.insert(item, (), stamp: if item == "b" { "2" } else { "1" })
+    map.insert(item, 0, stamp: if item == "b" { "2" } else { "1" })
   }
 
   expect settle(edit map, keys) == "b0 b1 b2 c2" and map.groups() == [["b", "c"]]
@@ -67,8 +36,8 @@ test "a saved item takes no part until it comes, which a lookup is enough for" {
   expect map.groups().is_empty() and map.feature("b", 0) is none
   expect map.lookup("b", stamp: "1") is :done(:equal_to("a"))
 
-  expect map.lookup_with("e", (item, stage) => read_noting(edit asked, item, stage)) == :distinct
-  expect asked == ["e0", "e1"] and map.size == 1
+  expect map.lookup_with("f", (item, stage) => read_noting(edit asked, item, stage)) == :distinct
+  expect asked == ["f0", "f1"] and map.size == 1
 }
 
 test "saved answers are dropped if their item is marked changed or removed before it comes" {
@@ -83,8 +52,8 @@ test "saved answers are dropped if their item is marked changed or removed befor
 test "saved answers are dropped for good if their item comes with another stamp, or none" {
   var map = start_from(first_record())
   stamp = each<Str?>(none, "2", "")
-  if each(true, false) { map.insert("a", (), stamp) } else { _ = map.lookup("a", stamp) }
-  if each(true, false) { map = start_from(map.save("v1")) }
+  if each(true, false) { map.insert("a", 0, stamp) } else { _ = map.lookup("a", stamp) }
+  if each(true, false) { map = restart(map) }
   insert_each(edit map, "a b c d")
   expect settle(edit map) == "a0 a1 a2"
 }
@@ -93,7 +62,7 @@ test "items that never came are carried forward, unless they're left out" {
   var map = start_from(first_record())
   insert_each(edit map, "a")
 
-  var next = start_from(map.save("v1"))
+  var next = restart(map)
   insert_each(edit next, "a b c d")
   expect settle(edit next) == ""
 
@@ -115,7 +84,7 @@ test "a record has no pending requests, and no marks of unreadability" {
   }
 
   map.set_aside(last["b"])
-  var next = start_from(map.save("v1"))
+  var next = restart(map)
   expect map.answer(last["a"], 'p')
 
   insert_each(edit next, "a b")
