@@ -1,30 +1,11 @@
-// In these tests an item is a word, and its features are its first three letters. So "cat" and
-// "cats" are equal.
-type Words = CostlyMap<Text, u8, Int>
-
-// Returns a map in which each word's value is its position, and nothing has been requested.
-fn map_of(words: [Str], id: Int = 0) -> Words {
-  var map = Words.new([1, 10, 100], id)
-  for at, word in words { map.insert(word, at) }
-  map
+// Tests of inserting, looking up, changing and removing items, and of the costs. Only this file can
+// see a map's private fields. The other subjects each have a file in tests/.
+import ./tests/words {
+  Words, answer_all, answer_all_but, look_up, map_of, must_request, reply, request_for, take_steps,
 }
 
-fn reply(edit map: Words, request: Request<Text>) -> ignorable Bool {
-  map.answer(request, request.item[request.stage])
-}
-
-fn must_request(edit map: Words) -> Request<Text> { map.next_request() else panic("no request") }
-
-// Answers every request, and returns them in alphabetical order, as in "cat0 cat1 cow0".
-fn answer_all(edit map: Words) -> ignorable Text {
-  var asked = List<Text>()
-  while map.next_request() is some(request) {
-    asked.push("{request.item}{request.stage}")
-    reply(edit map, request)
-  }
-
-  asked.sorted().join(" ")
-}
+// For tests/renaming.tests. A map should keep an item's new name only while its request is out.
+pub fn keeps_no_new_name(map: Words) -> Bool { map.renamed.is_empty() }
 
 test "an empty map, or a lone item, needs no features" {
   var map = map_of([])
@@ -99,33 +80,6 @@ test "a map refuses the request of a map with another id, even if it made one ju
   expect reply(edit second, own) and reply(edit first, foreign)
 }
 
-// Finishes a lookup, and returns its verdict and its requests, in the order that they were made.
-fn look_up(edit map: Words, word: Str) -> (Verdict<Text>, Text) {
-  var asked = List<Text>()
-  loop {
-    match map.lookup(word) {
-      :needs(request) => {
-        asked.push("{request.item}{request.stage}")
-        reply(edit map, request)
-      }
-      :waiting => panic("no request is out")
-      :done(verdict) => return (verdict, asked.join(" "))
-    }
-  }
-}
-
-// Answers a lookup's next few requests, and returns them in the order that they were made.
-fn take_steps(edit map: Words, word: Str, count: Size) -> Text {
-  var asked = List<Text>()
-  for _ in 0..count {
-    :needs(request) = map.lookup(word) else panic("no request")
-    asked.push("{request.item}{request.stage}")
-    reply(edit map, request)
-  }
-
-  asked.join(" ")
-}
-
 test "a lookup in an empty map, or of its only item, asks for nothing" {
   var map = map_of([])
   expect look_up(edit map, "cat") == (:distinct, "")
@@ -181,17 +135,6 @@ test "a lookup stops at one equal item, but equals_of has to know them all" {
   expect map.equals_of("cattle") fails Unsettled {}
   _ = look_up(edit map, "cattle")
   expect map.equals_of("cattle") == ["cat", "cats", "catch"]
-}
-
-// Answers every request, except that `word` can't be read at `stage`.
-fn answer_all_but(edit map: Words, word: Str, stage: Size) {
-  while map.next_request() is some(request) {
-    if request.item == word and request.stage == stage {
-      expect map.set_aside(request)
-    } else {
-      reply(edit map, request)
-    }
-  }
 }
 
 test "an unreadable item doesn't keep the others from being grouped" {
@@ -269,83 +212,6 @@ test "only marking an unreadable item changed gives it another try" {
   expect map.groups() == [["cat", "cats"]] and map.unreadable_items().is_empty()
 }
 
-// Returns a settled map in which "cat" has this stamp, and is equal to "cats".
-fn stamped_pair(stamp: Str?) -> Words {
-  var map = map_of(["cats"])
-  map.insert("cat", 1, stamp)
-  answer_all(edit map)
-  map
-}
-
-// Gives "cat" a stamp in each of the ways that there are, and returns whether it's asked afresh.
-fn is_changed_by(edit map: Words, stamp: Str?) -> Bool {
-  match each(0..4) {
-    0 => map.insert("cat", 1, stamp)
-    1 => _ = map.lookup("cat", stamp)
-    2 => _ = map.insert_with("cat", 1, (word, stage) => 'x', stamp)
-    else => _ = map.lookup_with("cat", (word, stage) => 'x', stamp)
-  }
-
-  expect map.get("cat") == 1 and map.feature("cats", 2) == 't'
-  map.feature("cat", 0) != 'c'
-}
-
-test "another stamp marks an item changed, and then it has that stamp" {
-  var map = stamped_pair(each<Str?>(none, "", "1"))
-  expect is_changed_by(edit map, "2")
-
-  map = stamped_pair("1")
-  map.insert("cat", 1, "2")
-  expect answer_all(edit map) == "cat0 cat1 cat2" and not is_changed_by(edit map, "2")
-}
-
-test "an empty stamp is a stamp" {
-  var map = stamped_pair(none)
-  expect is_changed_by(edit map, "")
-}
-
-test "giving no stamp leaves an item's stamp alone" {
-  var map = stamped_pair("1")
-  expect not is_changed_by(edit map, none) and not is_changed_by(edit map, "1")
-}
-
-test "marking an item changed, or removing it, drops its stamp" {
-  var map = stamped_pair("1")
-  if each(true, false) { map.mark_changed("cat") } else { map.remove("cat") }
-  map.insert("cat", 1)
-  answer_all(edit map)
-  expect is_changed_by(edit map, "1")
-}
-
-test "a new stamp withdraws an item's request, and gives an unreadable one another try" {
-  var map = map_of(["cats"])
-  :needs(stale) = map.lookup("cat", "1") else panic("no request")
-  if each(true, false) { map.set_aside(stale) }
-
-  :needs(fresh) = map.lookup("cat", "2") else panic("no request")
-  expect fresh.item == "cat" and fresh.stage == 0 and not map.is_set_aside("cat")
-  expect not map.answer(stale, 'x') and reply(edit map, fresh)
-}
-
-// Looks up the name "upload" while it holds this word, and returns the verdict and how many
-// requests that took.
-fn look_up_upload(edit map: Words, word: Str, stamp: Str?) -> (Verdict<Text>, Int) {
-  var request_count = 0
-  verdict = map.lookup_with("upload", stamp: stamp, read_feature: (item, stage) => {
-    request_count += 1
-    if item == "upload" { word[stage] } else { item[stage] }
-  })
-
-  (verdict, request_count)
-}
-
-test "a name that's used for something else keeps its old verdict until it has a new stamp" {
-  var map = map_of(["cat"])
-  expect look_up_upload(edit map, "cat", "1") == (:equal_to("cat"), 6)
-  expect look_up_upload(edit map, "dog", none) == (:equal_to("cat"), 0)
-  expect look_up_upload(edit map, "dog", "2") == (:distinct, 1)
-}
-
 test "a removed item leaves its group, and nothing is asked for its sake" {
   var map = map_of(["cat", "cats", "cattle"])
   answer_all(edit map)
@@ -361,88 +227,6 @@ test "a request that was dropped can be found again" {
   expect map.pending_requests().size == 2
   for request in map.pending_requests() { expect reply(edit map, request) }
   expect map.pending_requests().is_empty() and map.groups().is_empty()
-}
-
-// Returns a request for this very word, in a map where it has to be asked for its first letter.
-fn request_for(edit map: Words, word: Str) -> Request<Text> {
-  :needs(request) = map.lookup(word) else panic("no request")
-  expect request.item == word
-  request
-}
-
-test "a lookup carries on under its item's new name" {
-  var map = map_of(["cat"])
-  expect take_steps(edit map, "cats", 2) == "cats0 cat0"
-  map.rename("cats", "catch")
-  expect look_up(edit map, "catch") == (:equal_to("cat"), "catch1 cat1 catch2 cat2")
-  expect map.costs().spent == 222 and map.size == 1
-}
-
-test "a request follows its item through renames, and isn't made again" {
-  var map = map_of(["cat", "cats"])
-  request = request_for(edit map, "cat")
-  before = map.costs()
-  map.rename("cat", "kitten")
-  map.rename("kitten", "cattle")
-  expect map.is_pending(request) and map.costs() == before
-
-  [listed] = map.pending_requests() else panic("one request is out")
-  expect listed.item == "cattle" and listed.stage == 0
-  (first, second) = each((request, listed), (listed, request))
-  expect reply(edit map, first) and not reply(edit map, second) and map.renamed.is_empty()
-  expect answer_all(edit map) == "cats0 cats1 cats2 cattle1 cattle2"
-  expect map.groups() == [["cattle", "cats"]]
-}
-
-test "what an unknown item is moved over keeps its answers until it's marked changed" {
-  var map = map_of(["cat", "cats"])
-  answer_all(edit map)
-  expect not map.rename("dog", "cats") and map.groups() == [["cat", "cats"]]
-
-  map.mark_changed("cats")
-  map.answer(request_for(edit map, "cats"), 'd')
-  expect map.groups().is_empty()
-}
-
-test "a request from before a rename isn't for the next item to have the old name" {
-  var map = map_of(["cat", "dog"])
-  earlier = request_for(edit map, "cat")
-  map.rename("cat", "kitten")
-  map.insert("cat", 2)
-  later = request_for(edit map, "cat")
-
-  if each(true, false) {
-    expect map.answer(earlier, 'k') and map.feature("kitten", 0) == 'k'
-  } else {
-    expect map.set_aside(earlier) and map.unreadable_items() == ["kitten"]
-  }
-
-  expect map.feature("cat", 0) is none and map.pending_requests() == [later]
-  expect map.renamed.is_empty()
-}
-
-test "a request for the item that a rename replaces is refused" {
-  var map = map_of(["cat", "dog"])
-  (kept, replaced) = (request_for(edit map, "cat"), request_for(edit map, "dog"))
-  map.rename("cat", "dog")
-  expect not map.answer(replaced, 'd') and not map.set_aside(replaced)
-  expect reply(edit map, kept) and map.feature("dog", 0) == 'c'
-}
-
-test "a renamed item's request is withdrawn by what happens to its new name, and not its old" {
-  var map = map_of(["cat", "dog"])
-  request = request_for(edit map, "cat")
-  map.rename("cat", "kitten")
-
-  name = each("cat", "kitten")
-  match each(0..4) {
-    0 => map.mark_changed(name)
-    1 => map.remove(name)
-    2 => map.insert(name, 2, stamp: "1")
-    else => map.rename("dog", name)
-  }
-
-  expect reply(edit map, request) == (name == "cat") and map.renamed.is_empty()
 }
 
 unique type Token { number: Int }

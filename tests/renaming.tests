@@ -1,8 +1,9 @@
 // Tests of giving an item another name.
-import costlymap { Costs }
+import costlymap { Costs, keeps_no_new_name }
 import ./letters {
   Letters, costs, first_costs, first_keys, first_map, insert_each, restart, settle,
 }
+import ./words { answer_all, look_up, map_of, reply, request_for, take_steps }
 
 test "a renamed item keeps its place, its value, its answers and its costs" {
   var map = first_map()
@@ -102,4 +103,79 @@ test "an item that was only looked up still isn't stored" {
   expect map.rename("f", "g") and map.size == 4
   map.insert("g", 5)
   expect settle(edit map) == "" and map.groups() == [["a", "b", "g"]]
+}
+
+test "a lookup carries on under its item's new name" {
+  var map = map_of(["cat"])
+  expect take_steps(edit map, "cats", 2) == "cats0 cat0"
+  map.rename("cats", "catch")
+  expect look_up(edit map, "catch") == (:equal_to("cat"), "catch1 cat1 catch2 cat2")
+  expect map.costs().spent == 222 and map.size == 1
+}
+
+test "a request follows its item through renames, and isn't made again" {
+  var map = map_of(["cat", "cats"])
+  request = request_for(edit map, "cat")
+  before = map.costs()
+  map.rename("cat", "kitten")
+  map.rename("kitten", "cattle")
+  expect map.is_pending(request) and map.costs() == before
+
+  [listed] = map.pending_requests() else panic("one request is out")
+  expect listed.item == "cattle" and listed.stage == 0
+  (first, second) = each((request, listed), (listed, request))
+  expect reply(edit map, first) and not reply(edit map, second) and keeps_no_new_name(map)
+  expect answer_all(edit map) == "cats0 cats1 cats2 cattle1 cattle2"
+  expect map.groups() == [["cattle", "cats"]]
+}
+
+test "what an unknown item is moved over keeps its answers until it's marked changed" {
+  var map = map_of(["cat", "cats"])
+  answer_all(edit map)
+  expect not map.rename("dog", "cats") and map.groups() == [["cat", "cats"]]
+
+  map.mark_changed("cats")
+  map.answer(request_for(edit map, "cats"), 'd')
+  expect map.groups().is_empty()
+}
+
+test "a request from before a rename isn't for the next item to have the old name" {
+  var map = map_of(["cat", "dog"])
+  earlier = request_for(edit map, "cat")
+  map.rename("cat", "kitten")
+  map.insert("cat", 2)
+  later = request_for(edit map, "cat")
+
+  if each(true, false) {
+    expect map.answer(earlier, 'k') and map.feature("kitten", 0) == 'k'
+  } else {
+    expect map.set_aside(earlier) and map.unreadable_items() == ["kitten"]
+  }
+
+  expect map.feature("cat", 0) is none and map.pending_requests() == [later]
+  expect keeps_no_new_name(map)
+}
+
+test "a request for the item that a rename replaces is refused" {
+  var map = map_of(["cat", "dog"])
+  (kept, replaced) = (request_for(edit map, "cat"), request_for(edit map, "dog"))
+  map.rename("cat", "dog")
+  expect not map.answer(replaced, 'd') and not map.set_aside(replaced)
+  expect reply(edit map, kept) and map.feature("dog", 0) == 'c'
+}
+
+test "a renamed item's request is withdrawn by what happens to its new name, and not its old" {
+  var map = map_of(["cat", "dog"])
+  request = request_for(edit map, "cat")
+  map.rename("cat", "kitten")
+
+  name = each("cat", "kitten")
+  match each(0..4) {
+    0 => map.mark_changed(name)
+    1 => map.remove(name)
+    2 => map.insert(name, 2, stamp: "1")
+    else => map.rename("dog", name)
+  }
+
+  expect reply(edit map, request) == (name == "cat") and keeps_no_new_name(map)
 }
