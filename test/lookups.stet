@@ -2,6 +2,7 @@
 // done, it should take at most a few times as long as settling them first.
 import costlymap { CostlyMap, Request }
 import random
+import ./stopwatch { Stopwatch }
 
 const copy_count = 1000
 
@@ -68,11 +69,11 @@ fn take_steps(edit map: Numbers, original: Int, edit out: List<Request<Int>>, wi
 }
 
 // The lookups take turns.
-fn step_through(edit map: Numbers, shape: Shape, way: Way, deadline: MonotonicTime) {
+fn step_through(edit map: Numbers, shape: Shape, way: Way, watch: Stopwatch) {
   var rng = random.new(1), outs = List.filled(shape.original_count, List<Request<Int>>())
   var is_done = List.filled(shape.original_count, false)
   while is_done.has(false) {
-    if Clock.monotonic() > deadline { panic("out of time") }
+    watch.check()
     for at, edit out in outs {
       if not is_done[at] {
         is_done[at] = take_steps(edit map, copy_count + at, edit out, way.width)
@@ -93,9 +94,9 @@ fn run(shape: Shape, way: Way, limit: Duration) -> ignorable Duration {
   var map = Numbers.new(List.filled(shape.stage_count, 1))
   for item in 0..copy_count { map.insert(item, ()) }
 
-  start = Clock.monotonic()
+  watch = Stopwatch.new(limit)
   if way is :settled_first { map.settle((item, stage) => shape.block(item, stage)) }
-  if way.width > 0 { step_through(edit map, shape, way, start + limit) }
+  if way.width > 0 { step_through(edit map, shape, way, watch) }
   for original in copy_count..copy_count + shape.original_count {
     verdict = if way is :insert_with {
       map.insert_with(original, (), (item, stage) => shape.block(item, stage))
@@ -106,9 +107,8 @@ fn run(shape: Shape, way: Way, limit: Duration) -> ignorable Duration {
     if verdict is not :distinct { panic("wrong verdict") }
   }
 
-  time = Clock.monotonic() - start
-  Console.print("{shape.name}, {way.name}: {time.ms()} ms")
-  if time > limit { panic("out of time") }
+  time = watch.elapsed()
+  watch.report("{shape.name}, {way.name}")
 
   // Settling also compares the twins with each other.
   if way is not :settled_first and map.costs().spent != shape.request_count() {

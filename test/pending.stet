@@ -1,19 +1,16 @@
 // Lists the requests that are out in large maps. Each run takes about a second, or many minutes if
 // the list's time grows with the map.
 import costlymap { CostlyMap, Costs }
+import ./stopwatch { Stopwatch }
 
 const item_count = 400_000
 const time_limit = 20s
 
 type Numbers = CostlyMap<Int, Int, ()>
 
-fn check_time(start: MonotonicTime) {
-  if Clock.monotonic() - start > time_limit { panic("out of time") }
-}
-
 // Settles a map of pairs, and gets each batch of eight requests from the list.
 fn run_batches() {
-  start = Clock.monotonic()
+  watch = Stopwatch.new(time_limit)
   var map = Numbers.new([1, 10, 100]), request_count = 0
   for item in 0..item_count { map.insert(item, ()) }
   loop {
@@ -22,13 +19,13 @@ fn run_batches() {
     if batch.is_empty() { break }
     for request in batch { map.answer(request, request.item / 2) }
     request_count += batch.size
-    check_time(start)
+    watch.check()
   }
 
   if request_count != 1_200_000 { panic("wrong number of requests") }
   if map.groups().size != 200_000 { panic("wrong number of groups") }
   if map.costs() != Costs { spent: 44_400_000 } { panic("wrong costs") }
-  Console.print("batches of eight: {(Clock.monotonic() - start).ms()} ms")
+  watch.report("batches of eight")
 }
 
 // What has become of all the items but the eight that have a request out.
@@ -59,13 +56,13 @@ fn map_with(rest: Rest, count: Size) -> Numbers {
 }
 
 fn time_lists(map: Numbers, limit: Duration) -> Duration {
-  start = Clock.monotonic()
+  watch = Stopwatch.new(limit)
   for _ in 0..100_000 {
     if map.pending_requests().size != 8 { panic("wrong number of requests") }
-    if Clock.monotonic() - start > limit { panic("out of time") }
+    watch.check()
   }
 
-  Clock.monotonic() - start
+  watch.elapsed()
 }
 
 fn main() {

@@ -1,5 +1,8 @@
 // Runs large maps of the shapes that would show any work that grows with the square of their size.
+// It inserts, groups and removes their items, saves and reuses their records, and renames every
+// item. The times are printed, but have no limit of their own.
 import costlymap { CostlyMap, Costs, Request }
+import ./stopwatch { Stopwatch }
 
 const item_count = 1_000_000
 
@@ -33,7 +36,7 @@ fn run(shape: Shape, pace: Pace) {
 }
 
 // Items 2n and 2n + 1 are equal, and stage n tells them from all that come after them.
-fn run_long_ladder(stage_count: Size) {
+fn run_branching_pairs(stage_count: Size) {
   var map = Numbers.new(List.filled(stage_count, 1))
   for item in 0..2 * stage_count { map.insert(item, ()) }
   map.settle((item, stage) => if item / 2 == stage { 1 } else { 0 })
@@ -69,12 +72,12 @@ fn run_records(count: Size, stage_count: Size) {
 
 // Adds `count` to each name from `first` on, and returns how long that took.
 fn rename_all(edit map: Numbers, first: Int, count: Size) -> Duration {
-  start = Clock.monotonic()
+  watch = Stopwatch.new()
   for item in first..first + count {
     if not map.rename(item, item + count) { panic("an item wasn't renamed") }
   }
 
-  Clock.monotonic() - start
+  watch.elapsed()
 }
 
 // Renames every item while it has a request out, then once it's settled, and then in a record.
@@ -102,20 +105,20 @@ fn run_renames(count: Size, stage_count: Size) {
 fn main() {
   for shape in Shape.all {
     for pace in Pace.all {
-      start = Clock.monotonic()
+      watch = Stopwatch.new()
       run(shape, pace)
-      Console.print("{shape.name}, {pace.name}: {(Clock.monotonic() - start).ms()} ms")
+      watch.report("{shape.name}, {pace.name}")
     }
   }
 
   for (count, stage_count) in [(item_count, 3), (4, 200_000)] {
-    start = Clock.monotonic()
+    watch = Stopwatch.new()
     run_records(count, stage_count)
-    Console.print("records of {count} items: {(Clock.monotonic() - start).ms()} ms")
+    watch.report("records of {count} items")
     run_renames(count, stage_count)
   }
 
-  start = Clock.monotonic()
-  run_long_ladder(200)
-  Console.print("a long ladder: {(Clock.monotonic() - start).ms()} ms")
+  watch = Stopwatch.new()
+  run_branching_pairs(200)
+  watch.report("pairs that branch off at each stage")
 }

@@ -1,6 +1,7 @@
 // Adds up the costs of many items on a very long ladder. That takes under a second, or many minutes
 // if it visits each stage of each item. So do the other calls that report on the whole map.
 import costlymap { CostlyMap, Costs }
+import ./stopwatch { Stopwatch }
 
 const stage_count = 200_000
 const time_limit = 5s
@@ -46,14 +47,13 @@ fn map_of(item_count: Size, state: State) -> Numbers {
 
 fn run(item_count: Size, state: State) {
   map = map_of(item_count, state)
-  start = Clock.monotonic()
+  watch = Stopwatch.new(time_limit)
   costs = map.costs()
-  time = Clock.monotonic() - start
-  Console.print("{item_count} items, {state.name}: {time.ms()} ms")
+  watch.report("{item_count} items, {state.name}")
 
   _ = (map.items(), map.unreadable_items(), map.pending_requests())
   _ = map.groups() catch _ {}
-  if Clock.monotonic() - start > time_limit { panic("out of time") }
+  watch.check()
 
   expected = Costs {
     spent: item_count * state.spent,
