@@ -99,61 +99,75 @@ fn start(record_path: Path?) -> Files {
   Files.from_record(costs, label, record)
 }
 
-fn search(folder: Path, record_path: Path?) -> u8 {
-  var files = start(record_path) catch problem {
-    return io.report(2, "can't use the record: {problem}")
-  }
+// A search carries on past what it can't read or save, and `status` is then its exit code.
+type Search { files: Files, has_record: Bool, status: u8 = 0 }
 
-  var status: u8 = 0
-  listing = io.walk(folder, enter: _ => true, on_failure: (_, problem) => {
-    status = io.report(1, "skipped {problem}")
-  })
+fn Search.skip(edit self, problem: io.Error) { @status = io.report(1, "skipped {problem}") }
+
+fn Search.list_files(edit self, folder: Path) {
+  listing = io.walk(folder, enter: _ => true, on_failure: (_, problem) => @skip(problem))
 
   // Only a record needs full paths, which can't be found for every folder that can be read.
-  root = if record_path is none { "" } else { io.real_path(folder) }
+  root = if @has_record { io.real_path(folder) } else { "" }
   for entry in take listing {
     if entry.stat.kind is not :file { continue }
     file = Listed.of(entry) catch problem {
-      status = io.report(1, "skipped {problem}")
+      @skip(problem)
       continue
     }
 
     (path, stamp) = ("{root.trim_suffix("/")}/{file.name}", file.version.stamp())
-    files.insert(path, file, stamp)
+    @files.insert(path, file, stamp)
   }
+}
 
-  while files.next_request() is some(request) {
-    feature = read_feature(file_at(files, request.item), Stage.all[request.stage]) catch problem {
-      status = io.report(1, "skipped {problem}")
-      files.set_aside(request)
+fn Search.read_features(edit self) {
+  while @files.next_request() is some(request) {
+    feature = read_feature(file_at(@files, request.item), Stage.all[request.stage]) catch problem {
+      @skip(problem)
+      @files.set_aside(request)
       continue
     }
 
-    files.answer(request, feature)
+    @files.answer(request, feature)
+  }
+}
+
+fn Search.save_record(edit self, path: Path) {
+  io.save(path, @files.save(label, keep_unseen: false)) catch problem {
+    @status = io.report(1, "can't save the record: {problem}")
+  }
+}
+
+fn Search.print_results(self) {
+  for group in @files.groups() {
+    Console.print(group.map(path => file_at(@files, path).name).join(" = "))
   }
 
-  if record_path is some(path) {
-    io.save(path, files.save(label, keep_unseen: false)) catch problem {
-      status = io.report(1, "can't save the record: {problem}")
-    }
-  }
-
-  for group in files.groups() {
-    Console.print(group.map(path => file_at(files, path).name).join(" = "))
-  }
-
-  costs = files.costs_by((path, stage) => bytes_to_read(file_at(files, path), Stage.all[stage]))
-  reused = if record_path is none { "" } else { " reused {costs.reused}," }
+  costs = @files.costs_by((path, stage) => bytes_to_read(file_at(@files, path), Stage.all[stage]))
+  reused = if @has_record { " reused {costs.reused}," } else { "" }
   Console.print("asked for {costs.spent} bytes,{reused} and avoided {costs.avoided}")
-  status
+}
+
+fn find_duplicates(folder: Path, record_path: Path?) -> u8 {
+  files = start(record_path) catch problem {
+    return io.report(2, "can't use the record: {problem}")
+  }
+
+  var search = Search { files, has_record: record_path is not none }
+  search.list_files(folder)
+  search.read_features()
+  if record_path is some(path) { search.save_record(path) }
+  search.print_results()
+  search.status
 }
 
 fn main() -> u8 {
   args = Env.args()
   if args.size is not 1..=2 { return io.report(2, "usage: demo FOLDER [RECORD]") }
 
-  // With a second call of `search` that passes none, `stet needs` would lose track of this path,
-  // and list the folder as written too.
+  // With a second call of `find_duplicates` that passes none, `stet needs` would lose track of this
+  // path, and list the folder as written too.
   record_path: Path? = if args.size == 2 { "{args[1]}" } else { none }
-  search("{args[0]}", record_path)
+  find_duplicates("{args[0]}", record_path)
 }
