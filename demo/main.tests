@@ -13,19 +13,50 @@ fn photos() -> FakeDisk {
 }
 
 with Fs, Disk, FileInfo, FileControl = photos(),
-  Env = FakeEnv { arguments: ["photos"] },
+  Env = FakeEnv {},
   Console = FakeStdout.new(),
   Log = FakeLog.new()
 
+// How one run of the demo ended, with what it printed and what it logged.
+data Outcome { status: u8, output: Text, messages: Text }
+
+// Returns the lines that were printed before the totals.
+fn Outcome.groups(self) -> List<Text> {
+  lines = @output.lines().map(line => "{line}")
+  lines[..lines.size - 1]
+}
+
+// Runs the demo, while a Meddler makes any changes at the given turn.
+fn run(arguments: List<Text>, turn: Size = 0, changes: List<Change> = []) -> Outcome {
+  Env.arguments = arguments
+  Console.out.clear()
+  Log.lines.clear()
+  meddler = Meddler { turn, changes }
+  status = if turn == 0 {
+    with Fs = meddler { main() }
+  } else {
+    with Disk = copy meddler { main() }
+  }
+
+  Outcome { status, output: Console.out.utf8_lossy(), messages: Log.lines.join("\n") }
+}
+
+// Searches a folder, expects this exit code, and returns what's printed.
+fn output_of(folder: Str = "pair", status: u8 = 0, has_record: Bool = true) -> ignorable Text {
+  outcome = run(if has_record { [folder, "record"] } else { [folder] })
+  expect outcome.status == status
+  outcome.output
+}
+
 test "copies are found without reading the files that can't be copies" {
-  expect main() == 0
-  expect Console.out.utf8_lossy() == "heron = old/heron\nasked for 19096 bytes, and avoided 96024\n"
+  expect output_of("photos", has_record: false)
+    == "heron = old/heron\nasked for 19096 bytes, and avoided 96024\n"
 }
 
 test "a file that can't be read is skipped, and shows in the exit code" {
   file_details.chmod("photos/retouched", 0)
-  expect main() == 1
-  expect Console.out.utf8_lossy() == "heron = old/heron\nasked for 14096 bytes, and avoided 96024\n"
+  expect output_of("photos", status: 1, has_record: false)
+    == "heron = old/heron\nasked for 14096 bytes, and avoided 96024\n"
 }
 
 test "empty files are equal, and so are hard links, but a symbolic link is left out" {
@@ -33,9 +64,8 @@ test "empty files are equal, and so are hard links, but a symbolic link is left 
   for (name, contents) in [("a", ""), ("b", ""), ("c", "abc")] { io.save("links/{name}", contents) }
   file_details.make_hard_link("links/c", "links/d")
   file_details.make_symlink("c", "links/e")
-  Env.arguments = ["links"]
-  expect main() == 0
-  expect Console.out.utf8_lossy() == "a = b\nc = d\nasked for 12 bytes, and avoided 0\n"
+  expect output_of("links", has_record: false)
+    == "a = b\nc = d\nasked for 12 bytes, and avoided 0\n"
 }
 
 test "a file's opening is its first 1,024 bytes" {
@@ -44,13 +74,12 @@ test "a file's opening is its first 1,024 bytes" {
     io.save("edge/{name}", "x".repeat(1023) + ending)
   }
 
-  Env.arguments = ["edge"]
-  expect main() == 0 and Console.out.utf8_lossy() == "asked for 5122 bytes, and avoided 1025\n"
+  expect output_of("edge", has_record: false) == "asked for 5122 bytes, and avoided 1025\n"
 }
 
 test "too few or too many arguments are refused" {
-  Env.arguments = each<List<Text>>([], ["photos", "record", "more"])
-  expect main() == 2 and Console.out.is_empty() and not io.exists("record")
+  outcome = run(each<List<Text>>([], ["photos", "record", "more"]))
+  expect outcome.status == 2 and outcome.output.is_empty() and not io.exists("record")
 }
 
 // Makes a folder with a pair of 2,000 bytes each, and a file of 5.
@@ -64,14 +93,6 @@ fn rewrite(path: Path, contents: Str, nanos: Int) {
   io.save(path, contents)
   time = FileTime.from_seconds(1_800_000_000, nanos)
   file_details.set_times(path, time, time)
-}
-
-// Searches a folder with the record, and returns what's printed.
-fn output_of(folder: Str = "pair", status: u8 = 0) -> ignorable Text {
-  Env.arguments = [folder, "record"]
-  Console.out.clear()
-  expect main() == status
-  Console.out.utf8_lossy()
 }
 
 const first_output = "a = b\nasked for 6048 bytes, reused 0, and avoided 10\n"
@@ -205,7 +226,7 @@ test "a run that's interrupted leaves a usable record" {
   io.sync_tree("pair")
 
   Disk.power_loss_after = each(0..10)
-  _ = main()
+  _ = run(["pair", "record"])
   Disk.restart(each(0..10))
 
   with_old_record = "a = b\nasked for 3024 bytes, reused 3024, and avoided 10\n"
@@ -230,27 +251,51 @@ fn make_versions() {
   file_details.make_symlink("v2", "next")
 }
 
+table Place | path: Path {
+  a         | "v1/a"
+  b         | "v1/b"
+  big1      | "v1/big1"
+  big2      | "v1/big2"
+  other_a   | "v2/a"
+  other_big | "v2/big1"
+  copy_of_a | "copy_of_a"
+  near_copy | "near_copy"
+  link_to_a | "link_to_a"
+  pipe      | "pipe"
+}
+
 // What another program does to the files. `alter` keeps a file's size, and turns aaaa into bbbb.
-type Change = exchange(Path, Path) | alter(Path, is_in_place: Bool, keeps_time: Bool)
+// Each change undoes itself if it's made again.
+type Change =
+  | exchange(Place, Place)
+  | move_link
+  | exchange_folders
+  | alter(Place, is_in_place: Bool, keeps_time: Bool)
 
 fn Change.make(self) {
   match self {
-    :exchange(first, second) => if first.display() != second.display() {
-      io.rename(first, "in_transit")
-      io.rename(second, first)
-      io.rename("in_transit", second)
-    }
-    :alter(path, is_in_place, keeps_time) => {
-      stat = io.stat_no_follow(path) else return
-      if stat.kind is not :file { return }
-      contents = io.read(path).map(byte => byte ^ 3)
-
-      // The disk gives the new file the inode number that this frees.
-      if not is_in_place { io.remove(path) }
-      io.open_to_write(path).write_at(0, contents)
-      if keeps_time { file_details.set_times(path, stat.modified, stat.modified) }
-    }
+    :exchange(first, second) => if first != second { exchange(first.path, second.path) }
+    :move_link => exchange("current", "next")
+    :exchange_folders => exchange("v1", "v2")
+    :alter(place, is_in_place, keeps_time) => alter(place.path, is_in_place, keeps_time)
   }
+}
+
+fn exchange(first: Path, second: Path) {
+  io.rename(first, "in_transit")
+  io.rename(second, first)
+  io.rename("in_transit", second)
+}
+
+fn alter(path: Path, is_in_place: Bool, keeps_time: Bool) {
+  stat = io.stat_no_follow(path) else return
+  if stat.kind is not :file { return }
+  contents = io.read(path).map(byte => byte ^ 3)
+
+  // The disk gives the new file the inode number that this frees.
+  if not is_in_place { io.remove(path) }
+  io.open_to_write(path).write_at(0, contents)
+  if keeps_time { file_details.set_times(path, stat.modified, stat.modified) }
 }
 
 // Makes its changes during a search. Turn 0 is just after the folder has been listed, and turn n is
@@ -292,36 +337,18 @@ Meddler is Disk {
   forward keep_open, free_space, close, real_path
 }
 
-// `groups` has the lines that were printed before the totals.
-data Outcome { status: u8, groups: List<Text>, messages: Text }
-
-fn search_during(arguments: List<Text>, turn: Size, changes: List<Change>) -> Outcome {
-  Env.arguments = arguments
-  Console.out.clear()
-  Log.lines.clear()
-  meddler = Meddler { turn, changes }
-  status = if turn == 0 {
-    with Fs = meddler { main() }
-  } else {
-    with Disk = copy meddler { main() }
-  }
-
-  lines = Console.out.utf8_lossy().lines().map(line => "{line}")
-  Outcome { status, groups: lines[..lines.size - 1], messages: Log.lines.join("\n") }
-}
-
 test "a link that's pointed elsewhere during a search leaves no false duplicates" {
   make_versions()
-  outcome = search_during(["current", "record"], each(0, 1), [:exchange("current", "next")])
-  expect not outcome.groups.has("a = b") and outcome.status == 1
+  outcome = run(["current", "record"], each(0, 1), [:move_link])
+  expect not outcome.groups().has("a = b") and outcome.status == 1
   expect output_of("v1").starts_with("big1 = big2\nasked for")
 }
 
 test "a file that's swapped during a search, and put back, leaves no false duplicates" {
   make_versions()
-  swap = Change.exchange("v1/b", "copy_of_a")
-  outcome = search_during(["v1", "record"], each(0, 1), [swap])
-  expect outcome.groups == ["big1 = big2"] and outcome.status == 1
+  swap = Change.exchange(:b, :copy_of_a)
+  outcome = run(["v1", "record"], each(0, 1), [swap])
+  expect outcome.groups() == ["big1 = big2"] and outcome.status == 1
   expect outcome.messages.contains("skipped") and outcome.messages.contains("v1/b")
 
   swap.make()
@@ -330,65 +357,37 @@ test "a file that's swapped during a search, and put back, leaves no false dupli
 
 test "a file that becomes a link during a search is skipped, even with no record" {
   make_versions()
-  outcome = search_during(["v1"], each(0, 1), [:exchange("v1/b", "link_to_a")])
-  expect outcome.groups == ["big1 = big2"] and outcome.status == 1
+  outcome = run(["v1"], each(0, 1), [:exchange(:b, :link_to_a)])
+  expect outcome.groups() == ["big1 = big2"] and outcome.status == 1
   expect outcome.messages.contains("skipped") and outcome.messages.contains("v1/b")
-}
-
-table Place | path: Path {
-  a         | "v1/a"
-  b         | "v1/b"
-  big1      | "v1/big1"
-  big2      | "v1/big2"
-  other_a   | "v2/a"
-  other_big | "v2/big1"
-  copy_of_a | "copy_of_a"
-  near_copy | "near_copy"
-  link_to_a | "link_to_a"
-  pipe      | "pipe"
-}
-
-type Move =
-  | exchange(Place, Place)
-  | move_link
-  | exchange_folders
-  | alter(Place, is_in_place: Bool, keeps_time: Bool)
-
-fn Move.change(self) -> Change {
-  match self {
-    :exchange(first, second) => :exchange(first.path, second.path)
-    :move_link => :exchange("current", "next")
-    :exchange_folders => :exchange("v1", "v2")
-    :alter(place, is_in_place, keeps_time) => :alter(place.path, is_in_place, keeps_time)
-  }
 }
 
 // At turn 0 the demo has yet to note when each file last changed, which is part of listing it. So
 // a file that's altered then, and keeps its time, is rightly taken as it is.
-fn Move.at(self, turn: Size) -> Change {
+fn Change.at(self, turn: Size) -> Change {
   if turn == 0 and self is :alter(place, is_in_place, _) {
-    return :alter(place.path, is_in_place, keeps_time: false)
+    return :alter(place, is_in_place, keeps_time: false)
   }
 
-  @change()
+  self
 }
 
 // A search makes at most eight reads.
 type Turn = Int where 0 <= it <= 8
-type Moves = List<Move> where it.size <= 4
+type Changes = List<Change> where it.size <= 4
 
 // Searches `current`, and expects just the groups that its files made when it was listed, without
 // those that the demo says it skipped.
-fn expect_true_groups(has_record: Bool, turn: Turn = 0, moves: [Move] = []) {
+fn expect_true_groups(has_record: Bool, turn: Turn = 0, changes: [Change] = []) {
   listed = io.list("current")
     .filter(entry => entry.stat.kind is :file)
     .map(entry => (entry.name, io.read("current/{entry.name}")))
 
   arguments: List<Text> = if has_record { ["current", "record"] } else { ["current"] }
-  outcome = search_during(arguments, turn, moves.map(move => move.at(turn)))
+  outcome = run(arguments, turn, changes.map(change => change.at(turn)))
   kept = listed.filter(((name, _)) => not outcome.messages.contains("skipped \"current/{name}\""))
   expect outcome.status == if kept.size == listed.size { 0 } else { 1 }
-  if moves.is_empty() { expect kept.size == listed.size }
+  if changes.is_empty() { expect kept.size == listed.size }
 
   var groups = List<Text>()
   for (_, contents) in kept {
@@ -396,34 +395,34 @@ fn expect_true_groups(has_record: Bool, turn: Turn = 0, moves: [Move] = []) {
     if names.size >= 2 { groups.push_unique(names.join(" = ")) }
   }
 
-  expect outcome.groups == groups
+  expect outcome.groups() == groups
 }
 
 test "whatever changes during a search, its groups are true, and so are its record's" (
   has_record: Bool,
   turn: Turn,
-  moves: Moves,
+  changes: Changes,
 ) {
   make_versions()
-  expect_true_groups(has_record, turn, moves)
+  expect_true_groups(has_record, turn, changes)
 
-  // Each move undoes itself.
+  // This undoes the changes, if their turn came.
   if Disk.read_at_yielding.calls.size >= turn {
-    for move in moves.reversed() { move.at(turn).make() }
+    for change in changes.reversed() { change.at(turn).make() }
   }
 
   expect_true_groups(has_record: true)
 }
 
-// Some moves come before a search, and some during it.
-data Round { before: Moves, turn: Turn, during: Moves }
+// Some changes come before a search, and some during it.
+data Round { before: Changes, turn: Turn, during: Changes }
 type Rounds = List<Round> where it.size <= 3
 
 test "whatever changes between searches, a record never changes the groups" (rounds: Rounds) {
   make_versions()
   expect_true_groups(has_record: true)
   for round in rounds {
-    for move in round.before { move.change().make() }
+    for change in round.before { change.make() }
     expect_true_groups(has_record: true, round.turn, round.during)
   }
 
