@@ -1,19 +1,22 @@
 # costlymap
 
-A map whose keys are revealed in stages of rising cost. It asks for the next stage of a key only
-when that's needed to tell two entries apart.
+This package finds equal items when comparing them is costly. To find duplicate files, you compare
+their sizes, then their opening bytes, and their whole contents only as a last resort. A `CostlyMap`
+does that for any items and any ladder of features, and does no input or output itself.
 
-To find duplicate files, you compare their sizes, then their opening bytes, and their whole contents
-only as a last resort. This package does that for any items and any ladder of features. It remembers
-each answer, groups the items that agree at every stage, and reports the cost avoided. It does no
-input or output itself.
+You insert your items, answer the map's requests for their features, and read off the groups. It
+asks for a feature only to break a tie, remembers each answer, and reports the cost avoided.
+
+It's [proved](#whats-proved) that the groups are right for the answers that you gave, and that a
+feature is requested only for a tie, and only once until its item changes. The speed, the order of
+results and the demo are [only tested](#whats-only-tested).
 
 ## Start here
 Add it with `stet add DIR local/costlymap`, where DIR is this folder.
 
 A `CostlyMap<Item, Feature, Value>` stores a Value for each Item. An Item is your cheap name for a
-thing, such as a path or an id, and its key is one Feature for each stage. If the stages have
-different types, make Feature a variant.
+thing, such as a path, and its key is one Feature for each stage. If the stages have different
+types, make Feature a variant.
 
 ```stet
 import local/costlymap { CostlyMap }
@@ -35,6 +38,7 @@ fn main() {
   for group in words.groups() { Console.print(group.join(" = ")) }  // stone = notes
   Console.print("avoided {words.costs().avoided}")  // avoided 40
 
+  // This needs no stamp only because a word always has the same features.
   if words.lookup_with("act", (word, stage) => feature_of(word, stage)) is :equal_to(found) {
     page = words.get(found) else panic("a lookup only finds stored items")
     Console.print("{found} is on page {page}")  // cat is on page 1
@@ -42,9 +46,64 @@ fn main() {
 }
 ```
 
+**The map knows an item only by its name, even one that you've only looked up.** If you look up
+`upload` as above, and later use that name for another file, you get the old verdict. So give each
+version its own *stamp*, which is any text that changes whenever the item does, as in
+`lookup_with("upload", read, stamp: "2")`, or call `mark_changed`.
+
+Items are only as equal as their features say, so if the last is a hash, choose one that won't
+collide.
+
+## Calls
+| Call | What it does |
+|-|-|
+| `new(stage_costs, id)` | Makes an empty map. The `id` is optional, and so is every `stamp` below. |
+| `insert(item, value, stamp)` | Stores a value. If the item ties with another, the insertion pauses. |
+| `next_request()` | Returns an `item` and a `stage` that a paused insertion needs, or none. |
+| `lookup(item, stamp)` | Takes a step toward finding an equal stored item. It returns `:needs(request)`, `:waiting` for a request that's already out, or `:done` with `:equal_to(other)`, `:distinct` or `:unreadable`. |
+| `answer(request, feature)` | Gives the map a feature. It returns false if the request isn't pending. |
+| `set_aside(request)` | Says that the feature can't be read. The others go on without that item. |
+| `settle(read)`, `insert_with(item, value, read, stamp)`, `lookup_with(item, read, stamp)` | Answer the requests with a closure, which returns none for what it can't read. |
+| `mark_changed(item)` | Forgets the item's answers and stamp, and gives an unreadable item another try. |
+| `remove(item)` | Forgets the item altogether, and returns its value. |
+| `rename(from, to)` | Gives an item another name, and removes whatever had that one. It returns false if the map has nothing called `from`. |
+| `groups()`, `equals_of(item)` | Return the equal items. They fail with `Unsettled` if more answers could add to them. |
+| `costs()`, `costs_by(cost_of)` | Return the cost `spent`, `reused`, `avoided` and `unresolved`, by the stages' costs or by your own for each item. |
+| `save(label, keep_unseen)`, `from_record(stage_costs, label, record, id)` | Keep the answers from one run to the next. |
+| `get(item)`, `feature(item, stage)`, `items()`, `size`, `unreadable_items()`, `is_set_aside(item)`, `pending_requests()`, `is_pending(request)` | Say what the map holds, and ask for nothing. |
+
+## Answering requests
+To work in parallel, take several requests and answer them in any order.
+
+**If you have several maps, give each its own id,** as in `new([1, 20], id: 2)`, and they'll refuse
+each other's requests. Maps with the same id may accept them, and keep a wrong feature. That goes
+for any two that were given no id, for a map and its copy, and for a new map that replaces one whose
+requests are still out.
+
+**A closure that fails sets its item aside,** even for a passing cause such as a timeout. If you
+catch the failure and carry on, the results leave that item out until you call `mark_changed`.
+
+## When items change or move
+The map can't see a change, so give the item a new stamp or call `mark_changed`. A stamp other than
+the one that it has, even its first, marks it changed, and giving none leaves its stamp alone.
+
+- **Take the stamp before you read the item.** Otherwise a change between the two leaves old answers
+  under the new stamp.
+- **A change that keeps the stamp goes unseen,** and the item's old answers are used.
+
+If an item only moves, call `rename`. It keeps its value, stamp, answers, costs and place, and stays
+stored, only looked up, saved or set aside, as it was.
+
+- **If something that the map doesn't know is moved over a known name, `rename` returns false** and
+  changes nothing. That name's old answers stay until you call `mark_changed` on it. This happens
+  when an editor saves by way of a temporary file.
+- **A request that's out stays pending,** and its answer goes to the item that moved. Your copy has
+  the old name, and `pending_requests` lists it under the new. You can answer either. If a read may
+  have missed the item, or found another in its place, call `mark_changed` on the new name.
+
 ## Keeping answers from one run to the next
-Give each item a *stamp*, which is any text that changes whenever the item does, and save the map as
-a *record*. A map that starts from that record asks only about what's new or has changed.
+Stamp each item, and save the map as a *record*, settled or not. A map that starts from that record
+asks only about what's new or has changed.
 
 ```stet
 import local/costlymap { CostlyMap }
@@ -75,224 +134,144 @@ fn main() {
 }
 ```
 
-- **Take the stamp before you read the item.** Otherwise a change between the two leaves old answers
-  under the new stamp.
-- **A change that keeps the stamp goes unseen,** and the item's old answers are used.
-- A stamp other than the one that an item has, even its first, marks it changed. Giving none leaves
-  its stamp alone, and `mark_changed` and `remove` drop it.
 - A record has the stamp and answers of each stamped item, stored or only looked up. It has no
   values, pending requests or marks of unreadability.
 - A saved item takes no part until it's first inserted or looked up. Its answers are dropped for
-  good if it then has another stamp or none, or if it's marked changed or removed before that.
-- Change the label whenever a stage's meaning changes, or the type of your items or features.
-- Only `save` and `from_record` need those types to be written as bytes. Numbers and texts can be,
-  and your own need a line such as `Feature is Bytes`. They can't contain themselves, and `save`
-  panics if a value doesn't read back as it was.
+  good if it then has another stamp or none, or if it's marked changed or removed before that. If it
+  never comes, `save` carries it forward, unless you pass `keep_unseen: false`.
+- `from_record` accepts other costs, but fails with a `Refusal` for `:other_label`,
+  `:other_stage_count` or `:damaged`. Change the label whenever a stage's meaning changes, or the
+  type of your items or features.
+- Only these two calls need those types to be written as bytes. Numbers and texts can be, and your
+  own need a line such as `Feature is Bytes`. They can't contain themselves, and `save` panics if a
+  value doesn't read back as it was.
 - The record's checksum catches damage, but not forgery. Whoever can write it decides the answers.
 
+## Time and memory
+A million items take seconds, and so does a ladder of 200,000 stages. But **`costs_by` calls your
+closure for every stage of every item,** so with both it takes minutes.
+
+- `next_request` and `answer` take the same time in any map, and the time of `pending_requests`
+  depends only on how many are out.
+- Inserting, changing, renaming, removing or setting aside an item takes time for its answers, and
+  those of any that it replaces. A million numbers with three stages took 2 to 4 seconds and 650 MB
+  to insert, group and remove.
+- `costs`, `save` and `from_record` take time for the items, their answers and the ladder. Those
+  million took under 6 seconds and 900 MB to settle, save and start twice, and reuse.
+- A lookup does a binary search for each stage at which other items branch off. Each step carries on
+  from the last, so you needn't settle first. If several lookups take turns, each step also looks
+  over the answers that have come since its last.
+
+An item that you've only looked up takes memory until you `remove` it. The map keeps two copies of a
+feature, which the items that tie on it share, and a record has one for each item. So give it a hash
+of a large file, and not the contents.
+
 ## The demo
-demo/main.stet finds the duplicate files in a folder, and carries on past those it can't read. Build
-it with `stet build demo/main.stet -o tmp/demo`, and run `tmp/demo FOLDER [RECORD]`.
+demo/main.stet finds the duplicate files in a folder, and takes the path of a record too if you want
+one. In this folder, build it with `stet build demo/main.stet -o tmp/demo`, and try it:
 
-```
-$ tmp/demo photos photos.record
-heron = old/heron
-asked for 6048 bytes, reused 0, and avoided 10
-$ tmp/demo photos photos.record
-heron = old/heron
-asked for 0 bytes, reused 6048, and avoided 10
+```console
+$ mkdir -p tmp/notes
+$ printf hello > tmp/notes/a; printf hello > tmp/notes/b; printf goodbye > tmp/notes/c
+$ tmp/demo tmp/notes tmp/notes.record
+a = b
+asked for 20 bytes, reused 0, and avoided 14
+$ tmp/demo tmp/notes tmp/notes.record
+a = b
+asked for 0 bytes, reused 20, and avoided 14
 ```
 
-The groups are those of the files as they were listed. Before and after each read, it checks that it
-has that very file open, unchanged. If not, it skips the path as it does an unreadable one, with a
-message, and exits with 1.
+The groups are those of the files as they were listed, even if one changes once the demo has the
+answers that it needs, read or saved. Before and after each read, it checks that it has that very
+file open, unchanged. If not, or if it can't read the file, it skips it with a message, and exits
+with 1.
+
+It writes nothing but the record, which it replaces in one step, leaving out the files that it
+didn't find. If the record is refused, it leaves it untouched and exits with 2.
 
 It knows files by their full paths. It stamps each with its device and inode numbers, its size, its
 exact modification time and its *change time*, which the system sets whenever the file is made,
-written, moved or linked, or its permissions change. So another file at the same path is read
-afresh, whatever its size and time. An older record, whose stamps have only those two, is accepted,
-but none of its answers is used.
+written or moved. A new owner, permissions or hard link sets that too, and so counts as a change. An
+older record, whose stamps have only a size and a time, is accepted, but its answers aren't used.
 
-It starts from the record if one is there, and then replaces it in one step, leaving out the files
-that it didn't find. If the record is refused, it leaves it untouched and exits with 2. The record
-is all that it writes, as `stet needs demo/main.stet` shows.
-
-**It can't see a change that keeps the whole stamp,** during a search or between two. It may then
-print unequal files as duplicates. These can keep it:
-- An edit, or a new file that gets the old one's inode number, within the same tick of the disk's
-  clock as the file's last change. A tick is a few milliseconds on most disks, and 2 s on FAT.
-- The same at any time, if the size and modification time are kept and the change time can't be
+**It can't see a change that keeps the whole stamp,** during a search or between two, and may then
+print unequal files as duplicates. Any of these can keep it:
+- A file is edited, or a new one gets its inode number, within the same tick of the disk's clock as
+  its last change. A tick is a few milliseconds on most disks, and 2 s on FAT.
+- That happens at any time, the size and modification time are kept, and the change time can't be
   trusted. That's so on FAT and some network disks, or if the system's clock has been set back.
-- A write through a memory mapping, or one long write that had begun when the file was listed.
-- A change from below the file system, such as damage, or another disk or image that's mounted in
-  its place with the same numbers and times.
-
-Nor does it look at a file again once it has the answers that it needs. So one that changes later in
-a search, or while its saved answers are being used, is printed as it was when it was listed.
-
-## Calls
-| Call | What it does |
-|-|-|
-| `new(stage_costs, id)` | Makes an empty map. The `id` is optional, and tells its requests from another map's. |
-| `insert(item, value, stamp)` | Stores a value. If the item ties with another, the insertion pauses. A `stamp` is always optional. |
-| `next_request()` | Returns an `item` and a `stage` that a paused insertion needs, or none. |
-| `lookup(item, stamp)` | Takes a step toward finding an equal stored item. It returns `:needs(request)`, `:waiting` for a request that's already out, or `:done` with `:equal_to(other)`, `:distinct` or `:unreadable`. |
-| `answer(request, feature)` | Gives the map a feature. It returns false if the request isn't pending. |
-| `set_aside(request)` | Says that the feature can't be read. The others go on without that item. |
-| `settle(read)`, `insert_with(item, value, read, stamp)`, `lookup_with(item, read, stamp)` | Answer the requests with a closure, which returns none for what it can't read. |
-| `mark_changed(item)` | Forgets the item's answers and stamp, and gives an unreadable item another try. |
-| `remove(item)` | Forgets the item altogether, and returns its value. |
-| `rename(from, to)` | Gives an item another name, and removes whatever had that one. It keeps its value, stamp, answers, costs and place, and stays stored, only looked up, saved or set aside, as it was. It returns false, and changes nothing, if the map has nothing called `from`. |
-| `groups()`, `equals_of(item)` | Return the equal items. They fail with `Unsettled` if more answers could add to them. |
-| `costs()`, `costs_by(cost_of)` | Return the cost `spent`, `reused`, `avoided` and `unresolved`, by the stages' costs or by your own for each item. |
-| `save(label, keep_unseen)` | Returns a record, settled or not. It carries forward the saved items that never came, unless you pass `keep_unseen: false`. |
-| `from_record(stage_costs, label, record, id)` | Makes an empty map that can reuse the record's answers. The costs may differ. It fails with a `Refusal`, which is `:other_label`, `:other_stage_count` or `:damaged`. |
-| `get(item)`, `feature(item, stage)`, `items()`, `size`, `unreadable_items()`, `is_set_aside(item)`, `pending_requests()`, `is_pending(request)` | Say what the map holds, and ask for nothing. |
-
-- To work in parallel, take several requests and answer them in any order.
-- **If you have several maps, give each its own id,** as in `new([1, 20], id: 2)`, and they'll
-  refuse each other's requests. Maps with the same id may accept them, and keep a wrong feature.
-  That goes for any two that were given no id, for a map and its copy, and for a new map that
-  replaces one whose requests are still out.
-- **A request that's out when its item is renamed stays pending,** and its answer goes to that item.
-  Your copy still has the old name, and `pending_requests` lists it under the new. Answer either,
-  for the item that moved. If a read may have missed it, or found another in its place, call
-  `mark_changed` on the new name.
-- A closure that fails sets its item aside, even for a passing cause such as a timeout. If you catch
-  the failure and carry on, the results leave that item out until you call `mark_changed`.
-- The map can't see that an item has changed. Give it a new stamp or call `mark_changed`, even for
-  an item that you've only looked up, since its answers are remembered too. They take memory until
-  you `remove` it.
-- Items are only as equal as their features say. If the last is a hash, choose one that won't
-  collide.
-- The map keeps two copies of a feature, which the items that tie on it share, and a record has one
-  for each item. So give it a hash of a large file, and not the contents.
-
-`next_request` and `answer` take the same time however large the map or the ladder is, and the time
-of `pending_requests` depends only on how many are out. Inserting, changing, removing or setting
-aside an item takes time in proportion to its answers, and renaming one to those and the replaced
-item's. A million numbers with three stages took 2 to 4 seconds to insert, group and remove, in at
-most 650 MB, and half a second to rename. Two that tied on 200,000 stages took a quarter of a
-second.
-
-A lookup does a binary search for each stage at which other items branch off, but each step carries
-on from the last, so there's no need to settle first. Among 1,000 near-copies of 10,000 stages, one
-made five million requests in 1.5 seconds, about twice as long as settling took. If several lookups
-take turns, each step also looks over the answers that have come since its last.
-
-`costs` takes time for the items, their answers and the ladder, and took a quarter of a second for a
-million items and 200,000 stages. **`costs_by` calls your closure for every stage of every item,**
-so it would take minutes there.
-
-Saving and starting take time in proportion to the items and their answers. For those million, it
-took under 6 seconds and 900 MB to settle them, save and start twice, and reuse every answer.
+- A file is written through a memory mapping, or by one long write that began before it was listed.
+- The change comes from below the file system, as with damage, or another disk or image that's
+  mounted in its place with the same numbers and times.
 
 ## What's proved
-Here the *others* are the stored items that haven't been set aside, and a request is *out* while
-it's pending. Giving an item a new stamp counts as marking it changed. A renamed item is the same
-item, and the one it replaces is removed.
+Insert any items in a new map and settle it, and two of them are in one group exactly when both can
+be read at every stage and have the same features. Starting from a record gives the same groups, if
+each item whose stamp is the same still has the features that were saved. Those two rules and the
+rest have [limits](#where-the-proofs-stop).
 
-**Equal items**
-- Items that `lookup`, `groups` or `equals_of` calls equal have an answer for every stage, and the
-  same ones. None that they return has been set aside.
-- No stored item is missed. `groups` puts each one that has a stored equal in exactly one group,
-  with all of those, and `equals_of` returns all of an item's stored equals. `:distinct` means that
-  the item differs from each of the others at some stage.
-- `groups` and `equals_of` fail exactly when two of the items that they compare are neither known to
-  be equal nor known to differ.
+- **Equal items** have the same answer for every stage, and none has been set aside. `groups` and
+  `equals_of` miss no stored one, and fail exactly when two that they compare may still turn out
+  equal. A `:distinct` item differs from every other that's stored and readable.
+- **A request** needs a tie on all earlier stages, between two items of which one is stored. A
+  feature that was requested or reused isn't requested again until its item is changed or removed.
+  A request from before then is refused, and so is one from a map with another id.
+- **Nothing stalls.** `next_request` returns none exactly when every feature that the insertions
+  need has been requested. `lookup` waits only for an answer that it needs, and stops once it knows
+  of an equal item.
+- **An unreadable item** is set aside only on your word, or your closure's. It keeps its value, and
+  no later call requests anything for its sake or waits for it.
+- **The calls with a closure** come to an end, keep only what it gave, and leave no new request
+  out, even if they fail.
+- **The lists** of items and requests have just those that they should. No value is lost, and a
+  feature is freed once no item has it as an answer.
+- **A renamed item** has just what it had, including its request, and nothing of the replaced
+  item's. No third item changes.
+- **A saved answer** is used only for the same item with the same stamp, and a record has just
+  what's described above. That its bytes read back as they were is checked on every `save`.
+- **The costs** cover the items that the map knows now, each since its last change. What it
+  requested is `spent`, and what it took from a record is `reused`. The rest is `avoided` if the
+  item is readable and has been told apart from the others, and otherwise `unresolved`.
+- **No bytes make `from_record` panic.**
 
-**Requests**
-- No call requests a feature unless its item ties with another on all earlier stages, and one of the
-  two is stored. For `next_request` and `lookup`, neither of the two has been set aside, and each is
-  either stored or the item that's being looked up.
-- `lookup` requests nothing once it knows of an equal item.
-- `next_request` returns none exactly when each stored, readable item that needs a feature to break
-  a tie already has a request out. `lookup` waits only if it needs the answer to a request that's
-  out.
-- A map never requests a feature twice, or one that it took from a record, unless the item was
-  marked changed or removed in between.
-- Marking an item changed or removing it forgets its answers and no other item's. An answer to a
-  request from before then is never accepted, and nor is a request from a map with another id.
-- A feature is freed once no item has it as an answer.
-
-**Unreadable items**
-- An item is set aside only by `set_aside`, or when a closure returns none or fails for it. It keeps
-  its value, and no later call requests anything for its sake or waits for it.
-
-**Closures** ([Where the proofs stop](#where-the-proofs-stop) says which ones this covers)
-- `settle`, `lookup_with` and `insert_with` come to an end. Each answer that they keep is what the
-  closure gave for that item and stage. Even if it fails, they leave no new request out.
-- What's said of `lookup` under Equal items holds for `lookup_with` and `insert_with` too. They fail
-  only if they've set an item aside, or need the answer to a request that's out.
-- If no request is out and `settle` succeeds, then so does `groups`.
-- Insert any items in a new map and settle it, and two of them are in one group exactly when both
-  can be read at every stage and have the same features (proved.stet).
-
-**Contents**
-- `items`, `unreadable_items` and `pending_requests` list just what they should. `insert` and
-  `remove` return the item's old value, and `size` changes only as an item is added or removed.
-
-**Renaming**
-- A rename never changes which items are known to be equal, or to differ, apart from removing the
-  one that it replaces.
-- The item has just the value, place, stamp, answers and mark of unreadability that it had, or what
-  was saved for it, and nothing of the replaced item's. The same stages count as spent and reused.
-  Nothing is left under its old name, and no third item changes.
-- Its request stays pending, and an answer goes to it. The replaced item's request is refused.
-- `rename` returns false exactly when the old name isn't stored, looked up or saved. Then, or if the
-  two names are the same, nothing changes.
-
-**Stamps and records**
-- An item has the last stamp that it was given, until it's marked changed or removed. Giving it the
-  same one, or none, forgets none of its answers.
-- A saved answer is used only for the same item with the same stamp. An item takes all of its saved
-  answers or none, when it's first inserted or looked up. Marking it changed or removing it before
-  then drops them.
-- A record has the stamp and answers of just the stamped items, and of the saved ones that never
-  came unless you leave them out. A map that starts from it knows no item, and has just those saved.
-  That the bytes read back as they were written is checked on every `save`, which panics if not.
-- Start from the record of any map, insert any items and settle it. If each item whose stamp is the
-  same still has the features that were saved, you get the same groups as you would with no record
-  (proved.stet).
-- No bytes make `from_record` panic, for Int items with Int features, or Text items whose features
-  are lists of Text. That isn't proved for other types, such as the demo's.
-
-**Costs**
-- `spent` is the cost of just the features that this map requested, and `reused` of those that it
-  took from a record. `avoided` is that of the remaining stages of each readable item that has been
-  told apart from the others, and `unresolved` is all the rest.
-- The totals of `costs` and `costs_by` cover the items that the map knows now, each since its last
-  change.
+`stet prove --list-claims` gives each rule exactly.
 
 ### Where the proofs stop
-- They're checked for Int items with Int features, for Text items whose features are lists of Text,
-  and for the calls that the demo makes. `lookup_with` and the two rules marked proved.stet are
-  checked for Ints alone.
-- They're about calls that return or fail, and not those that panic.
-- Your program doesn't have to prove them again. If a claim of your own relies on them, they're
-  proved again for your types, which takes a minute or more. slow/relying.sh tries that.
-- `settle`, `lookup_with` and `insert_with` are proved for a closure that looks its result up in any
-  fixed table of features and failures. None of the rules is proved for them with a closure that
-  reads a file, uses any other port, or gives different results from call to call. To have the
-  proofs there, call `next_request` or `lookup`, and then `answer`, as the demo does.
-- `costs_by` is proved only for the demo's closure, and for Ints with one that looks each cost up in
-  any fixed table.
 - They take your word for each feature and stamp, and for when an item has changed. So they won't
   catch an answer that was read from whatever has a renamed item's old name. They say nothing about
-  giving a request to another map with the same id.
+  giving a request to another map with the same id, or about calls that panic.
+- They're checked for Int items with Int features, and for Text items whose features are lists of
+  Text. The calls that the demo makes are checked for its types too, but not that `from_record`
+  never panics. `lookup_with` and the two opening rules are checked for Ints alone.
+- `settle`, `lookup_with` and `insert_with` are proved for a closure that looks its result up in any
+  fixed table of features and failures. Nothing is proved for one that reads a file, uses any other
+  port, or gives different results from call to call. To have the proofs there, call `next_request`
+  or `lookup`, and then `answer`, as the demo does.
+- `costs_by` is proved only for the demo's closure, and for Ints with any fixed table of costs.
+- Your program doesn't have to prove them again, unless a claim of its own relies on them. Then
+  they're proved for your types, which takes a minute or more.
 
 ## What's only tested
-- That a closure is called just once for each request, and that its failure reaches the caller.
-- That a call with a closure makes only the requests that `next_request` or `lookup` would. For
-  example, it asks nothing for the sake of an item that it has just set aside.
-- That a lookup asks about the item itself first, and then about those that tie with it furthest.
-- The order of the lists, and that they repeat nothing, which is only proved for `groups`.
-- That a record is refused for damage, its label or its stages, and for the right one of those.
-- That the calls other than `from_record` don't panic, and the speed.
-- The demo's own code. That includes that files which are moved, swapped or rewritten, during a
-  search or between two, give no false groups, that an interrupted run leaves its record usable,
-  and that its listed access has no write but the record.
-
 The main test compares the map with a plain model, over random calls with many requests out at once,
-closures that fail, stamps, renames, fresh starts from records, and ladders of up to 70 stages. That
-a map has at least one stage, and that no cost is negative, is checked at run time.
+closures that fail, stamps, renames, records, and ladders of up to 70 stages. These have tests and
+no proof:
+- A closure is called once for each request, and its failure reaches the caller. The requests are
+  only those that `next_request` or `lookup` would make, and so are never for the sake of an item
+  that has just been set aside.
+- A lookup asks about the item itself first, and then about those that tie with it furthest.
+- The lists are in order, and repeat nothing. Only `groups` is proved not to repeat.
+- A record is refused for damage, its label or its stages, and for the right one of those.
+- The calls other than `from_record` don't panic, and all are as fast as described.
+- The demo gives no false groups when files are moved, swapped or rewritten, leaves a usable record
+  if it's interrupted, and writes nothing else. None of its own code is proved.
+
+That a map has at least one stage, and that no cost is negative, is checked at run time.
+
+## Where things are
+- The calls and their claims are in costlymap.stet, readers.stet, saving.stet and costs.stet. The
+  claims' terms are in specs/, the proofs of whole jobs in proved.stet, and saved proofs in proofs/.
+- Inside, roster.stet indexes the ties, steps.stet and searches.stet carry out a lookup,
+  prefixes.stet holds the features, and records.stet writes them as bytes.
+- **tests/** and the other .tests files have the tests that `stet test` runs.
+- **test/** has the scripts that `--scripts` adds, which time large maps and run this page's
+  examples. Run the one in slow/ by hand.
