@@ -38,8 +38,8 @@ There are none.
 - Renaming an item to its own name succeeds, and changes nothing.
 - The package uses no randomness, so only the caller's ids tell maps apart.
 - A record with several faults is refused as damaged first, then for its label, then for its stages.
-- In the demo, a file whose stamp hasn't changed keeps its saved answers, even if it can no longer be
-  read.
+- In the demo, a file whose stamp hasn't changed keeps its saved answers, even if it can no longer
+  be read.
 - The demo skips a file that changes while the folder is being listed, even if it needn't read it.
 - The demo treats a record that it can't read as one that's refused. If the new record can't be
   saved, it still prints its results, and exits with 1.
