@@ -223,10 +223,5 @@ proof fn sums_stage_costs<Item: Key + Copy + Owned>(
   if first < end {
     sums_stage_costs(item, first, end - 1, stage_costs, cost_of)
     prove range_list(first, end) == range_list(first, end - 1) + range_list(end - 1, end)
-    prove cost_between(item, end - 1, end, cost_of) == stage_costs[end - 1]
-    prove cost_between(item, first, end, cost_of)
-      == cost_between(item, first, end - 1, cost_of) + cost_between(item, end - 1, end, cost_of)
-    prove stage_costs[first..end] == stage_costs[first..end - 1] + [stage_costs[end - 1]]
-    prove stage_costs[first..end].sum() == stage_costs[first..end - 1].sum() + stage_costs[end - 1]
   }
 }

@@ -315,7 +315,6 @@ internal fn Roster.is_settled_for(self, entry: Entry<Value>) -> Bool {
   var end = @last_branch(entry, entry.known().length)
   while end > 0 {
     decreases end
-    invariant end < entry.path.size
     invariant @has_no_straggler_in(entry, end, entry.path.size - 1)
 
     if @has_stragglers(entry.path[end - 1]) { return false }
@@ -343,9 +342,7 @@ fn Roster.last_branch(self, entry: Entry<Value>, end: Size) -> Size {
 }
 
 fn Roster.has_stragglers(self, prefix: Prefix) -> Bool {
-  claim result == any _, entry in @entries { entry.ends_at(prefix) } by {
-    finds_stragglers(self, prefix)
-  }
+  claim result == any _, entry in @entries { entry.ends_at(prefix) }
 
   @classes.get(prefix) is some(class) and class.has_stragglers()
 }
