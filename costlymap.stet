@@ -492,8 +492,9 @@ pub fn CostlyMap.set_aside(edit self, request: Request<Item>) -> ignorable Bool 
   @close(request, none)
 }
 
-// Ends a pending request with its feature, or with none if that can't be read.
-fn CostlyMap.close(edit self, request: Request<Item>, take found: Feature?) -> Bool {
+// Ends a pending request with its feature, or with none if that can't be read. Without `inline`, a
+// long lookup takes a few percent longer.
+inline fn CostlyMap.close(edit self, request: Request<Item>, take found: Feature?) -> Bool {
   if not @is_pending(request) { return false }
   new_name = @renamed.swap_remove(request.ticket)
   item = new_name else request.item
