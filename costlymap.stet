@@ -476,10 +476,7 @@ pub fn CostlyMap.answer(
       and @answers(asked).size == request.stage + 1
   }
 
-  was_pending = @close(request, some(feature))
-  prove @keeps_requests_besides(request, old self)
-  prove if was_pending { @differs_only_at(asked, old self) }
-  was_pending
+  @close(request, some(feature))
 }
 
 // Says that the requested feature can't be read. The item keeps its value, but is left out of all
@@ -495,16 +492,20 @@ pub fn CostlyMap.set_aside(edit self, request: Request<Item>) -> ignorable Bool 
 // Ends a pending request with its feature, or with none if that can't be read. Without `inline`, a
 // long lookup takes a few percent longer.
 inline fn CostlyMap.close(edit self, request: Request<Item>, take found: Feature?) -> Bool {
+  claim @has_closed(request, old self)
+
   if not @is_pending(request) { return false }
   new_name = @renamed.swap_remove(request.ticket)
   item = new_name else request.item
 
   if take found is some(feature) {
-    spec path = @roster.entries[item].path
     known = @prefixes.extend(@roster.entries[item].known(), feature)
+    spec longer = @roster.entries[item].path + [known]
     prove every _, entry in @roster.entries { @prefixes.is_path(entry.path) }
-    prove every prefix in path {
-      @prefixes.features(prefix).is_prefix_of(@prefixes.features(known))
+    prove every _, entry in @roster.entries { @prefixes.is_chain(entry.path) }
+    prove @prefixes.is_path(longer) and @prefixes.is_chain(longer)
+    prove every _, entry in @roster.entries {
+      @prefixes.features(entry.known()) == (old @prefixes).features(entry.known())
     }
 
     @roster.note_answer(item, known)
